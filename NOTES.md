@@ -1,0 +1,14 @@
+# Notes
+
+## Open questions
+- **Does "a transformation" include lifting the cover, or the loop afterward?** We say no. The cover hides the food, and the result may squawk or drip as it misbehaves, so each has a sheet of its own. The transformation runs from the first tremble to the finished result.
+- **Whose accent do the swaps have to work in?** General American.
+
+## Rules that must always hold
+1. **The kitchen wastes nothing.** Every frame of a transformation shows exactly as many food pixels in each gray as the dish that was ordered, however the film flickers.
+2. **The bill is honest.** Its numbers are what I get by counting the pixels of the two dishes beside it.
+3. **Every swap works aloud.** The waiter trades the opening sounds of two words, and changes no other sound.
+4. **I can tell what both dishes are,** at sprite size, and neither is cut off by the frame.
+5. **Frames line up.** They're all one size, on a grid with no gaps, and the plate never moves. The transformation starts on the dish that was uncovered, and ends on the first frame of the loop.
+6. **Loops close.** The frame that would follow a loop's last is its first.
+7. **The same order and seed always give the same dinner.**
