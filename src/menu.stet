@@ -1,0 +1,29 @@
+// What a diner can order, and what the waiter makes of it.
+
+pub table Course | title: Str {
+  fish           | "Fish"
+  vegetables     | "Vegetables and sides"
+}
+
+// `remark` is the waiter's last word, once the diner has noticed.
+pub table Dish     | course: Course | ordered: Str       | said: Str          | remark: Str {
+  boiled_sole      | :fish          | "Boiled sole"      | "Soiled bowl"      | "It was clean when it swam, sir."
+  peas_and_carrots | :vegetables    | "Peas and carrots" | "Keys and parrots" | "They repeat on one, sir."
+}
+
+// Finds a dish by its name on the menu, whatever the case, and with hyphens or spaces.
+pub fn find(name: Str) -> Dish? {
+  wanted = name.replace("-", " ").lower_ascii().words().list().join(" ")
+  Dish.all.first_where(dish => dish.ordered.lower_ascii() == wanted)
+}
+
+// Lists the dishes by course, and doesn't give away what they'll turn into.
+pub fn listing() -> Text {
+  var sections = List<Text>()
+  for course in Course.all {
+    dishes = Dish.all.filter(dish => dish.course == course)
+    sections.push("{course.title}\n" + dishes.map(dish => "  {dish.ordered}\n").join(""))
+  }
+
+  sections.join("\n")
+}

@@ -1,0 +1,48 @@
+// How each word on the menu sounds, in ARPAbet. Spelling is no guide: "sole" rhymes with "bowl".
+const dictionary = """
+  and AH N D
+  boiled B OY L D, sole S OW L, soiled S OY L D, bowl B OW L
+  peas P IY Z, carrots K EH R AH T S, keys K IY Z, parrots P EH R AH T S
+  """
+
+// The consonants before a word's first vowel, and the rest of it.
+data Sound { onset: List<Text>, rest: List<Text> }
+
+fn pronounce(word: Str) -> Sound {
+  entries = dictionary.replace("\n", ",").split(',').map(entry => entry.words().map(w => "{w}"))
+  entry = entries.first_where(each_entry => each_entry[0] == word) else panic("a word is missing")
+  vowel = entry.find_where(sound => "AEIOU".has(sound[0])) else panic("a word has no vowel")
+  Sound { onset: entry[1..vowel], rest: entry[vowel..] }
+}
+
+fn aloud(phrase: Str) -> List<Sound> { phrase.lower_ascii().words().map(word => pronounce(word)) }
+
+fn is_spoonerism(ordered: Str, said: Str) -> Bool {
+  var sounds = aloud(ordered)
+  last = sounds.size - 1
+  first_onset = copy sounds[0].onset
+  sounds[0].onset = sounds[last].onset
+  sounds[last].onset = first_onset
+  sounds == aloud(said) and sounds != aloud(ordered)
+}
+
+test "every swap works aloud" {
+  dish = each(Dish.all)
+  expect is_spoonerism(dish.ordered, dish.said)
+}
+
+test "a near miss isn't a spoonerism" {
+  expect not is_spoonerism("peas and carrots", "keys and carrots")
+  expect not is_spoonerism("peas and carrots", "parrots and keys")
+  expect not is_spoonerism("peas and parrots", "peas and parrots")
+}
+
+test "every dish is listed, and can be ordered by that name" {
+  dish = each(Dish.all)
+  expect listing().lines().has("  {dish.ordered}")
+  expect find(dish.ordered) == dish
+}
+
+expect find("PEAS-and  carrots ") == :peas_and_carrots
+expect find("keys and parrots") is none
+expect find("") is none
