@@ -1,0 +1,66 @@
+// The camera: it takes scenes, and gives flickering frames.
+import random { Rng }
+import ./drawing { Drawing }
+import ./sketch { sketch }
+import ./stage
+
+type Grays = List<u8> where it.size == stage.area
+
+// What's in front of the camera, evenly lit.
+pub type Scene { grays: Grays }
+
+pub fn Scene.painted(gray_at: fn(Int, Int) -> u8) -> Scene {
+  Scene { grays: List.filled_by(stage.area, cell => gray_at(stage.column(cell), stage.row(cell))) }
+}
+
+pub fn Scene.plus(take self, art: Drawing) -> Scene {
+  for dab in sketch(art) { @grays[dab.cell] = dab.shade.gray }
+  self
+}
+
+pub type Frame { pub readonly grays: Grays }
+
+// The lamp wavers and the film is scratched, but it never slips in the gate, so frames line up.
+pub fn shoot(scene: Scene, edit rng: Rng) -> Frame {
+  lamp_percent = rng.between(94, 102)
+  var grays = List.filled_by(stage.area, cell => {
+    Int(scene.grays[cell]) * lamp_percent * vignette_percent(cell) / 10_000
+  })
+
+  if rng.below(3) == 0 { scratch(edit grays, edit rng) }
+  for _ in 0..rng.between(2, 7) { grays[rng.below(stage.area)] += rng.between(-60, 70) }
+
+  Frame { grays: grays.map(gray => even_gray(gray)) }
+}
+
+// Anything brighter than white burns out, as it does on film.
+fn even_gray(gray: Int) -> u8 { u8(gray.clamp(0, 255) / 2 * 2) }
+
+// Darkens the corners in dithered steps.
+fn vignette_percent(cell: stage.Cell) -> Int {
+  (x, y) = (stage.column(cell), stage.row(cell))
+  across = (2 * x + 1 - stage.width) * 100 / stage.width
+  down = (2 * y + 1 - stage.height) * 100 / stage.height
+  steps = max(across * across + down * down - 7_500 + (x + y) % 2 * 600, 0) / 2_000
+  100 - 9 * steps
+}
+
+fn scratch(edit grays: [Int], edit rng: Rng) {
+  x = rng.below(stage.width)
+  top = rng.below(stage.height / 2)
+  for y in top..rng.between(top + 20, stage.height) { grays[y * stage.width + x] += 18 }
+}
+
+test "the film flickers, but the picture stays where it is" (seed: Int) {
+  scene = Scene.painted((x, _) => if x < 64 { 0 } else { 240 })
+  var rng = random.new(seed)
+  frames = List.filled_by(8, _ => shoot(scene, edit rng))
+  expect frames.any(frame => frame.grays != frames[0].grays)
+  for frame in frames {
+    expect every cell in 0..stage.area { frame.grays[cell] % 2 == 0 }
+    left_of_edge = List.filled_by(stage.height, y => frame.grays[y * stage.width + 63])
+    right_of_edge = List.filled_by(stage.height, y => frame.grays[y * stage.width + 64])
+    expect left_of_edge.count(gray => gray > 100) <= 1
+    expect right_of_edge.count(gray => gray < 100) <= 1
+  }
+}
