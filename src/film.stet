@@ -7,7 +7,7 @@ import ./stage
 type Grays = List<u8> where it.size == stage.area
 
 // What's in front of the camera, evenly lit.
-pub type Scene { grays: Grays }
+pub type Scene { pub readonly grays: Grays }
 
 pub fn Scene.painted(gray_at: fn(Int, Int) -> u8) -> Scene {
   Scene { grays: List.filled_by(stage.area, cell => gray_at(stage.column(cell), stage.row(cell))) }

@@ -1,18 +1,57 @@
 // The command line. Only this module reaches the outside world.
 import cli
+import io
+import ./dinner { Dinner }
 import ./menu
+import ./reels
+import ./sheet { Scale }
 
 // Makes sprite sheets of a silent-film waiter who muddles your order.
 type Command =
-  | menu  // list the dishes
+  | menu                            // list the dishes
+  | order(dish: List<Text>, Order)  // order a dish, or name none and let the seed choose
+
+data Order {
+  seed: u64?,        // decides the plating, the faces and the waiter's dignity (default: a new one)
+  out: cli.File?,    // the folder for the sheets (default: dinner)
+  scale: Scale = 2,  // how many times to enlarge each pixel
+}
 
 Command is cli.Cli
+
+Order is cli.Cli {
+  seed as "-s --seed N", out as "-o --out FOLDER", scale as "--scale N"
+}
+
+fn take_order(words: [Text], order: Order) -> u8 {
+  dish = menu.find(words.join(" "))
+  if dish is none and not words.is_empty() {
+    return io.report(2, "waiter: that's not on the menu, sir. Try `waiter menu`.")
+  }
+
+  dinner = Dinner.new(order.seed else u64(Random.below(1_000_000)), dish)
+  folder: Path = order.out?.path() else "dinner"
+  serve(dinner, folder, order.scale) catch e { return io.report(1, "waiter: {e}") }
+  0
+}
+
+fn serve(dinner: Dinner, folder: Path, scale: Scale) {
+  io.make_folders(folder)
+  Console.print("\"{dinner.dish.ordered}, please.\" (seed {dinner.seed})")
+  Console.print("\"{dinner.dish.said}, very good.\"")
+  for sheet in reels.shoot(dinner) {
+    io.save("{folder}/{sheet.name}.ppm", sheet.ppm(scale), durable: false)
+    Console.print("  {sheet.name}.ppm: {sheet.frames.size} frames, {sheet.columns} to a row")
+  }
+}
 
 fn main() -> u8 {
   command = cli.read<Command>("waiter") catch e { return cli.report(e) }
   match command {
-    :menu => Console.print(menu.listing().trim_end())
+    :menu => {
+      Console.print(menu.listing().trim_end())
+      0
+    }
+    :order(words, order) => take_order(words, order)
   }
-
-  0
 }

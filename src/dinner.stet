@@ -1,0 +1,27 @@
+// One evening's order, with everything that the seed decides about it.
+import random { Rng }
+import ./menu { Dish }
+import ./place_setting { Cloth, PlaceSetting, Rim }
+
+pub data Dinner { seed: u64, dish: Dish, setting: PlaceSetting }
+
+// The seed orders if the diner doesn't. Either way, it decides the rest in the same way.
+pub fn Dinner.new(seed: u64, order: Dish? = none) -> Dinner {
+  var rng = random.new(seed)
+  suggestion = pick(Dish.all, edit rng)
+  Dinner {
+    seed,
+    dish: order else suggestion,
+    setting: PlaceSetting { cloth: pick(Cloth.all, edit rng), rim: pick(Rim.all, edit rng) },
+  }
+}
+
+fn pick<T: Copy>(choices: [T], edit rng: Rng) -> T { choices[rng.below(choices.size)] }
+
+test "naming the dish changes nothing else" (seed: u64, dish: Dish) {
+  expect Dinner.new(seed, dish) == Dinner { ..Dinner.new(seed), dish }
+}
+
+test "every dish gets ordered by some seed" {
+  expect Set.of(List.filled_by(500, seed => Dinner.new(u64(seed)).dish)).size == Dish.all.size
+}
