@@ -1,6 +1,7 @@
 // The command line. Only this module reaches the outside world.
 import cli
 import io
+import ./cards
 import ./dinner { Dinner }
 import ./menu
 import ./reels
@@ -37,8 +38,8 @@ fn take_order(words: [Text], order: Order) -> u8 {
 
 fn serve(dinner: Dinner, folder: Path, scale: Scale) {
   io.make_folders(folder)
-  Console.print("\"{dinner.dish.ordered}, please.\" (seed {dinner.seed})")
-  Console.print("\"{dinner.dish.said}, very good.\"")
+  Console.print("{cards.diners_order(dinner.dish)} (seed {dinner.seed})")
+  Console.print(cards.waiters_reply(dinner.dish))
   for sheet in reels.shoot(dinner) {
     io.save("{folder}/{sheet.name}.ppm", sheet.ppm(scale), durable: false)
     Console.print("  {sheet.name}.ppm: {sheet.frames.size} frames, {sheet.columns} to a row")

@@ -16,8 +16,8 @@ test "an order is repeated wrongly, and its sheets are saved" with scenarios {
     served = run_command("order peas and carrots --seed 7 --scale 1")
     expect served.exit_code == 0
     expect served.stdout.starts_with("""
-      "Peas and carrots, please." (seed 7)
-      "Keys and parrots, very good."
+      “Peas and carrots, please.” (seed 7)
+      “Keys and parrots, very good.”
       """)
     expect saved("dinner/mischief.ppm").starts_with("P6\n1024 192\n255\n")
   })
