@@ -1,9 +1,10 @@
 // One evening's order, with everything that the seed decides about it.
 import random { Rng }
+import ./kitchen { Garnish, Plating }
 import ./menu { Dish }
 import ./place_setting { Cloth, PlaceSetting, Rim }
 
-pub data Dinner { seed: u64, dish: Dish, setting: PlaceSetting }
+pub data Dinner { seed: u64, dish: Dish, setting: PlaceSetting, plating: Plating }
 
 // The seed orders if the diner doesn't. Either way, it decides the rest in the same way.
 pub fn Dinner.new(seed: u64, order: Dish? = none) -> Dinner {
@@ -13,6 +14,12 @@ pub fn Dinner.new(seed: u64, order: Dish? = none) -> Dinner {
     seed,
     dish: order else suggestion,
     setting: PlaceSetting { cloth: pick(Cloth.all, edit rng), rim: pick(Rim.all, edit rng) },
+    plating: Plating {
+      is_mirrored: rng.chance(0.5),
+      pile_percent: rng.between(-8, 8),
+      garnish: pick(Garnish.all, edit rng),
+      is_garnish_left: rng.chance(0.5),
+    },
   }
 }
 
