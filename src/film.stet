@@ -1,6 +1,8 @@
 // The camera: it takes scenes, and gives flickering frames.
 import random { Rng }
 import ./drawing { Drawing }
+import ./serving { Serving }
+import ./shade { Shade }
 import ./sketch { sketch }
 import ./stage
 
@@ -20,8 +22,13 @@ pub fn Scene.plus(take self, art: Drawing) -> Scene {
 
 pub type Frame { pub readonly grays: Grays }
 
+// How many of the frame's pixels have exactly this shade's gray.
+pub spec fn Frame.count(self, shade: Shade) -> Int { @grays.count(gray => gray == shade.gray) }
+
 // The lamp wavers and the film is scratched, but it never slips in the gate, so frames line up.
 pub fn shoot(scene: Scene, edit rng: Rng) -> Frame {
+  claim every gray in result.grays { gray % 2 == 0 }
+
   lamp_percent = rng.between(94, 102)
   var grays = List.filled_by(stage.area, cell => {
     Int(scene.grays[cell]) * lamp_percent * vignette_percent(cell) / 10_000
@@ -31,6 +38,25 @@ pub fn shoot(scene: Scene, edit rng: Rng) -> Frame {
   for _ in 0..rng.between(2, 7) { grays[rng.below(stage.area)] += rng.between(-60, 70) }
 
   Frame { grays: grays.map(gray => even_gray(gray)) }
+}
+
+// The food is laid over the flicker, and only the food has odd grays. So counting a gray in the
+// frame counts the food.
+pub fn shoot_food(scene: Scene, food: Serving, edit rng: Rng) -> Frame {
+  claim every shade: Shade { result.count(shade) == food.count(shade) }
+
+  scenery = shoot(scene, edit rng)
+  var grays = List<u8>()
+  for cell, held in food.cells {
+    invariant grays.size == cell
+    invariant every shade: Shade {
+      grays.count(gray => gray == shade.gray) == food.cells[..cell].count(other => other == shade)
+    }
+
+    grays.push(held?.gray else scenery.grays[cell])
+  }
+
+  Frame { grays }
 }
 
 // Anything brighter than white burns out, as it does on film.

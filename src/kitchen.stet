@@ -3,7 +3,7 @@
 // No two drawings have the same pixels by luck. So the result is drawn first, and the order is
 // resized until it covers as many. Then it takes the result's shades, darkest to darkest.
 import random { Rng }
-import ./beat
+import ./beat { Beat }
 import ./dishes/dishes
 import ./drawing { Drawing, disc, dots, group, line, oval, polygon, rod, stamped }
 import ./menu { Dish }
@@ -25,11 +25,15 @@ pub data Meal { ordered: Serving, said: Serving }
 pub fn prepare(dish: Dish, plating: Plating, edit rng: Rng) -> Meal {
   claim every shade: Shade { result.ordered.count(shade) == result.said.count(shade) }
 
-  said = Serving.of(sketch(on_plate(dishes.as_said(dish, beat.first))))
+  said = as_said(dish, beat.first)
   var dabs = portion(dishes.as_ordered(dish), plating, said.size())
   dabs.append(crumbs(dabs, said.size() - dabs.size, edit rng))
   dabs.sort_by(dab => (dab.shade.gray, dab.light))
   Meal { ordered: said.rearranged(dabs.map(dab => dab.cell)), said }
+}
+
+pub fn as_said(dish: Dish, now: Beat) -> Serving {
+  Serving.of(sketch(on_plate(dishes.as_said(dish, now))))
 }
 
 // Returns the largest helping of `food` that takes at most `budget` pixels.

@@ -14,7 +14,7 @@ test "the order and the result have the same pixels in different places" {
 
 test "every plating of every dish is in the frame, with few crumbs" {
   dish = each(Dish.all)
-  budget = sketch(on_plate(dishes.as_said(dish, beat.first))).size
+  budget = as_said(dish, beat.first).size()
   for garnish in Garnish.all {
     for pile_percent in -8..=8 by 8 {
       plating = Plating { is_mirrored: false, pile_percent, garnish, is_garnish_left: true }

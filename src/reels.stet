@@ -1,21 +1,40 @@
 // Shoots each part of a dinner as a sheet of frames.
 import random { Rng }
 import ./beat
+import ./bill { bill }
 import ./cards
 import ./dinner { Dinner }
-import ./dishes/dishes
-import ./film { Scene }
-import ./place_setting { on_plate }
+import ./film { Frame, Scene }
+import ./kitchen { Meal }
+import ./menu { Dish }
+import ./serving { Serving }
 import ./sheet { Sheet }
 
 pub fn shoot(dinner: Dinner) -> List<Sheet> {
   var rng = random.stream(dinner.seed, 1)
   table = dinner.setting.scene()
-  mischief = beat.all().map(now => table.plus(on_plate(dishes.as_said(dinner.dish, now))))
+  meal = kitchen.prepare(dinner.dish, dinner.plating, edit rng)
+  mischief = beat.all().map(now => kitchen.as_said(dinner.dish, now))
   [
     sheet_of("cards", frames_per_card, title_cards(dinner), edit rng),
-    sheet_of("mischief", 8, mischief, edit rng),
+    Sheet { name: "mischief", columns: 8, frames: close_ups(table, mischief, edit rng) },
+    bill_sheet(dinner.dish, table, meal, edit rng),
   ]
+}
+
+fn close_ups(table: Scene, servings: [Serving], edit rng: Rng) -> List<Frame> {
+  servings.map(food => film.shoot_food(table, food, edit rng))
+}
+
+fn bill_sheet(dish: Dish, table: Scene, meal: Meal, edit rng: Rng) -> Sheet {
+  frames = [
+    film.shoot_food(table, meal.ordered, edit rng),
+    film.shoot(bill(dish.ordered, "before", meal.ordered), edit rng),
+    film.shoot_food(table, meal.said, edit rng),
+    film.shoot(bill(dish.said, "after", meal.said), edit rng),
+  ]
+
+  Sheet { name: "bill", columns: 2, frames }
 }
 
 // A card is still, but it takes a few frames to flicker.

@@ -1,5 +1,8 @@
 import ./beat { Beat }
-import ./menu { Dish }
+import ./dishes/dishes
+import ./lettering
+import ./place_setting { on_plate }
+import ./shade { Shade }
 import ./sketch { sketch }
 import ./stage
 
@@ -33,5 +36,37 @@ test "no result is cut off by the frame as it misbehaves" {
   dish = each(Dish.all)
   for now in beat.all() {
     expect sketch(on_plate(dishes.as_said(dish, now))).all(dab => is_clear_of_edges(dab.cell))
+  }
+}
+
+fn frames_of(sheets: [Sheet], name: Str) -> List<Frame> {
+  sheet = sheets.first_where(each_sheet => each_sheet.name == name) else panic("a sheet is missing")
+  sheet.frames
+}
+
+// Whether the bill's column of amounts shows just this number, on the line that starts at `top`.
+fn shows_amount(chart: Frame, top: Int, amount: Int) -> Bool {
+  digits =
+    lettering.lettered("{amount}", :ink).at(F64(115 - lettering.width_of("{amount}")), F64(top))
+  var inked = List<Int>()
+  for y in top..top + 7 {
+    for x in 94..118 {
+      if chart.grays[y * stage.width + x] < 95 { inked.push(y * stage.width + x) }
+    }
+  }
+
+  inked == sketch(digits).map(dab => dab.cell)
+}
+
+test "each bill shows what a count of the picture beside it gives" {
+  dish = each(Dish.all)
+  frames = frames_of(shoot(Dinner.new(u64(Int(dish)), dish)), "bill")
+  for pair in frames.chunks(2) {
+    for shade in Shade.all {
+      counted = pair[0].grays.count(gray => gray == shade.gray)
+      expect shows_amount(pair[1], 21 + 9 * Int(shade), counted)
+    }
+
+    expect shows_amount(pair[1], 79, pair[0].grays.count(gray => gray % 2 == 1))
   }
 }
