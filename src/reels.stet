@@ -8,7 +8,9 @@ import ./film { Frame, Scene }
 import ./kitchen { Meal }
 import ./menu { Dish }
 import ./serving { Serving }
+import ./shade { Shade }
 import ./sheet { Sheet }
+import ./transformation { transformation }
 
 pub fn shoot(dinner: Dinner) -> List<Sheet> {
   var rng = random.stream(dinner.seed, 1)
@@ -17,12 +19,31 @@ pub fn shoot(dinner: Dinner) -> List<Sheet> {
   mischief = beat.all().map(now => kitchen.as_said(dinner.dish, now))
   [
     sheet_of("cards", frames_per_card, title_cards(dinner), edit rng),
+    transformation_sheet(table, meal, edit rng),
     Sheet { name: "mischief", columns: 8, frames: close_ups(table, mischief, edit rng) },
     bill_sheet(dinner.dish, table, meal, edit rng),
   ]
 }
 
+fn transformation_sheet(table: Scene, meal: Meal, edit rng: Rng) -> Sheet {
+  // The kitchen wastes nothing.
+  claim every frame in result.frames {
+    every shade: Shade { frame.count(shade) == meal.ordered.count(shade) }
+  }
+
+  Sheet {
+    name: "transformation",
+    columns: 8,
+    frames: close_ups(table, transformation(meal), edit rng),
+  }
+}
+
 fn close_ups(table: Scene, servings: [Serving], edit rng: Rng) -> List<Frame> {
+  claim result.size == servings.size
+  claim every index, frame in result {
+    every shade: Shade { frame.count(shade) == servings[index].count(shade) }
+  }
+
   servings.map(food => film.shoot_food(table, food, edit rng))
 }
 

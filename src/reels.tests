@@ -2,7 +2,6 @@ import ./beat { Beat }
 import ./dishes/dishes
 import ./lettering
 import ./place_setting { on_plate }
-import ./shade { Shade }
 import ./sketch { sketch }
 import ./stage
 
@@ -68,5 +67,22 @@ test "each bill shows what a count of the picture beside it gives" {
     }
 
     expect shows_amount(pair[1], 79, pair[0].grays.count(gray => gray % 2 == 1))
+  }
+}
+
+// The frame with its scenery blanked out.
+fn food_in(frame: Frame) -> List<u8> { frame.grays.map(gray => gray * (gray % 2)) }
+
+test "a transformation runs from the order to the loop, and never gains or loses a pixel" {
+  dish = each(Dish.all)
+  sheets = shoot(Dinner.new(u64(100 + Int(dish)), dish))
+  foods = frames_of(sheets, "transformation").map(frame => food_in(frame))
+  expect foods.size == 48
+  expect foods[0] == food_in(frames_of(sheets, "bill")[0])
+  expect foods[47] == food_in(frames_of(sheets, "mischief")[0])
+  pixels = foods[0].sorted()
+  for index in 1..foods.size {
+    expect foods[index] != foods[index - 1]
+    expect foods[index].sorted() == pixels
   }
 }

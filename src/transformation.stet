@@ -1,0 +1,82 @@
+// The dish trembles, falls in, marches across the plate, and falls out as what the waiter said.
+import graph
+import math { pi }
+import ./kitchen { Meal }
+import ./parade
+import ./serving { Layout, Serving }
+import ./shade { Shade }
+import ./stage { Cell }
+
+// How far the top of the dish leans in each of the first frames.
+const shudders = [0, 1, 0, -1, 1, -2, 2, -3]
+const fall_in_frames = 12
+const fall_out_frames = 16
+
+pub fn transformation(meal: Meal) -> List<Serving> {
+  claim every food in result {
+    every shade: Shade { food.count(shade) == meal.ordered.count(shade) }
+  }
+
+  choreography(meal).map(places => meal.ordered.rearranged(places))
+}
+
+fn choreography(meal: Meal) -> List<Layout> {
+  start = meal.ordered.layout()
+  march = List.filled_by(parade.steps + 1, step => parade.formation(start.size, step))
+  shudders.map(lean => trembling(start, lean))
+    + crossing(meal.ordered, start, march[0], fall_in_frames)
+    + march[1..]
+    + crossing(meal.ordered, march[parade.steps], meal.said.layout(), fall_out_frames)
+}
+
+// Whole rows slide, the higher the farther, so the dish wobbles like a jelly and stays in one
+// piece.
+fn trembling(places: [Cell], lean: Int) -> Layout {
+  places.map(cell => {
+    y = stage.row(cell)
+    stage.cell_at(stage.column(cell) + lean * (110 - y) / 40, y) else panic("a dish has elbow room")
+  })
+}
+
+// Returns the frames after `from`, of which the last is `to`. The pixels set off in a wave.
+fn crossing(food: Serving, from: [Cell], to: [Cell], frames: Int) -> List<Layout> {
+  goals = nearest_goals(food, from, to)
+  columns = goals.map(cell => stage.column(cell))
+  (some(left), some(right)) = (columns.min(), columns.max()) else panic("a dish has pixels")
+  List.filled_by(frames, frame => {
+    List.filled_by(from.size, index => {
+      delay = F64(columns[index] - left) / F64(right - left)
+      progress = (2 * F64(frame + 1) / F64(frames) - delay).clamp(0, 1)
+      along_hop(from[index], goals[index], progress)
+    })
+  })
+}
+
+fn along_hop(from: Cell, to: Cell, progress: F64) -> Cell {
+  x = F64(stage.column(from)) + progress * F64(stage.column(to) - stage.column(from))
+  y = F64(stage.row(from)) + progress * F64(stage.row(to) - stage.row(from))
+  lift = 5 * (pi * progress).sin()
+
+  // A pixel that would hop out of the top of the frame slides along it instead.
+  (y - lift).round().to_int_clamped(0, stage.height - 1) * stage.width
+    + x.round().to_int_clamped(0, stage.width - 1)
+}
+
+// Reorders `to` within each shade so that the walks are short, which keeps neighbors together.
+fn nearest_goals(food: Serving, from: [Cell], to: [Cell]) -> Layout {
+  var goals = Layout()
+  for shade in Shade.all {
+    count = food.count(shade)
+    (starts, ends) = (from[goals.size..][..count], to[goals.size..][..count])
+    costs = starts.flat_map(start => ends.map(end => squared_distance(start, end)))
+    for choice in graph.min_cost_assignment(count, count, costs) {
+      goals.push(ends[choice else panic("there's a goal for each pixel")])
+    }
+  }
+
+  goals
+}
+
+fn squared_distance(a: Cell, b: Cell) -> u32 {
+  u32((stage.column(a) - stage.column(b)).pow(2) + (stage.row(a) - stage.row(b)).pow(2))
+}
