@@ -1,10 +1,12 @@
 // One evening's order, with everything that the seed decides about it.
 import random { Rng }
+import ./face { Face, Hair, Nose, Whiskers }
 import ./kitchen { Garnish, Plating }
 import ./menu { Dish }
 import ./place_setting { Cloth, PlaceSetting, Rim }
+import ./waiter { Dignity, Waiter }
 
-pub data Dinner { seed: u64, dish: Dish, setting: PlaceSetting, plating: Plating }
+pub data Dinner { seed: u64, dish: Dish, setting: PlaceSetting, plating: Plating, waiter: Waiter }
 
 // The seed orders if the diner doesn't. Either way, it decides the rest in the same way.
 pub fn Dinner.new(seed: u64, order: Dish? = none) -> Dinner {
@@ -20,6 +22,21 @@ pub fn Dinner.new(seed: u64, order: Dish? = none) -> Dinner {
       garnish: pick(Garnish.all, edit rng),
       is_garnish_left: rng.chance(0.5),
     },
+    waiter: Waiter {
+      face: pick_face(edit rng),
+      dignity: pick(Dignity.all, edit rng),
+      is_stout: rng.chance(0.4),
+    },
+  }
+}
+
+fn pick_face(edit rng: Rng) -> Face {
+  Face {
+    hair: pick(Hair.all, edit rng),
+    is_gray: rng.chance(0.3),
+    whiskers: pick(Whiskers.all, edit rng),
+    nose: pick(Nose.all, edit rng),
+    is_jowly: rng.chance(0.4),
   }
 }
 

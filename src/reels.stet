@@ -19,6 +19,7 @@ pub fn shoot(dinner: Dinner) -> List<Sheet> {
   mischief = beat.all().map(now => kitchen.as_said(dinner.dish, now))
   [
     sheet_of("cards", frames_per_card, title_cards(dinner), edit rng),
+    sheet_of("walk", 8, beat.all().map(now => dinner.waiter.walking(now)), edit rng),
     transformation_sheet(table, meal, edit rng),
     Sheet { name: "mischief", columns: 8, frames: close_ups(table, mischief, edit rng) },
     bill_sheet(dinner.dish, table, meal, edit rng),

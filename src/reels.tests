@@ -4,6 +4,7 @@ import ./lettering
 import ./place_setting { on_plate }
 import ./sketch { sketch }
 import ./stage
+import ./waiter { Dignity, Waiter }
 
 // How many pixels differ between two pictures.
 fn change(from: Scene, to: Scene) -> Int {
@@ -25,6 +26,16 @@ test "every result's loop closes" {
   dish = each(Dish.all)
   empty = Scene.painted((_, _) => 0)
   expect_clean_loop(now => empty.plus(on_plate(dishes.as_said(dish, now))))
+}
+
+test "every waiter's walk closes" {
+  waiter = Waiter {
+    ..Dinner.new(1).waiter,
+    dignity: each(Dignity.all),
+    is_stout: each(true, false),
+  }
+
+  expect_clean_loop(now => waiter.walking(now))
 }
 
 fn is_clear_of_edges(cell: stage.Cell) -> Bool {
