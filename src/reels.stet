@@ -3,6 +3,7 @@ import random { Rng }
 import ./beat
 import ./bill { bill }
 import ./cards
+import ./cover { unveiling }
 import ./dinner { Dinner }
 import ./film { Frame, Scene }
 import ./kitchen { Meal }
@@ -20,10 +21,16 @@ pub fn shoot(dinner: Dinner) -> List<Sheet> {
   [
     sheet_of("cards", frames_per_card, title_cards(dinner), edit rng),
     sheet_of("walk", 8, beat.all().map(now => dinner.waiter.walking(now)), edit rng),
+    cover_sheet(unveiling(table, meal.ordered, dinner.waiter.dignity), edit rng),
     transformation_sheet(table, meal, edit rng),
     Sheet { name: "mischief", columns: 8, frames: close_ups(table, mischief, edit rng) },
     bill_sheet(dinner.dish, table, meal, edit rng),
   ]
+}
+
+fn cover_sheet(moments: [(Scene, Serving)], edit rng: Rng) -> Sheet {
+  frames = moments.map(((scene, food)) => film.shoot_food(scene, food, edit rng))
+  Sheet { name: "cover", columns: 8, frames }
 }
 
 fn transformation_sheet(table: Scene, meal: Meal, edit rng: Rng) -> Sheet {

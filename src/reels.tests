@@ -90,6 +90,7 @@ test "a transformation runs from the order to the loop, and never gains or loses
   foods = frames_of(sheets, "transformation").map(frame => food_in(frame))
   expect foods.size == 48
   expect foods[0] == food_in(frames_of(sheets, "bill")[0])
+  expect foods[0] == food_in(frames_of(sheets, "cover")[15])
   expect foods[47] == food_in(frames_of(sheets, "mischief")[0])
   pixels = foods[0].sorted()
   for index in 1..foods.size {
