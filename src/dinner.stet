@@ -1,12 +1,20 @@
 // One evening's order, with everything that the seed decides about it.
 import random { Rng }
+import ./diner { Diner, Hat }
 import ./face { Face, Hair, Nose, Whiskers }
 import ./kitchen { Garnish, Plating }
 import ./menu { Dish }
 import ./place_setting { Cloth, PlaceSetting, Rim }
 import ./waiter { Dignity, Waiter }
 
-pub data Dinner { seed: u64, dish: Dish, setting: PlaceSetting, plating: Plating, waiter: Waiter }
+pub data Dinner {
+  seed: u64,
+  dish: Dish,
+  setting: PlaceSetting,
+  plating: Plating,
+  waiter: Waiter,
+  diner: Diner,
+}
 
 // The seed orders if the diner doesn't. Either way, it decides the rest in the same way.
 pub fn Dinner.new(seed: u64, order: Dish? = none) -> Dinner {
@@ -26,6 +34,11 @@ pub fn Dinner.new(seed: u64, order: Dish? = none) -> Dinner {
       face: pick_face(edit rng),
       dignity: pick(Dignity.all, edit rng),
       is_stout: rng.chance(0.4),
+    },
+    diner: Diner {
+      face: pick_face(edit rng),
+      hat: pick(Hat.all, edit rng),
+      has_monocle: rng.chance(0.4),
     },
   }
 }

@@ -19,6 +19,16 @@ pub fn PlaceSetting.scene(self) -> Scene {
     .plus(on_plate(plate(@rim)))
 }
 
+// The camera pulls back to show the diner, and the table sinks in the frame.
+pub fn PlaceSetting.wide_scene(self) -> Scene {
+  drop = 24
+  Scene.painted((x, y) => if y - drop < table_edge {
+    wall(x, y)
+  } else {
+    @cloth.gray_at(x, y - drop)
+  })
+}
+
 // A pool of light on a curtain, in a gray that both pale and dark dishes stand out against.
 fn wall(x: Int, y: Int) -> u8 {
   distance = ((x - 64).pow(2) + 2 * (y - 44).pow(2)).isqrt() + (x + y) % 2 * 3

@@ -24,6 +24,7 @@ pub fn shoot(dinner: Dinner) -> List<Sheet> {
     cover_sheet(unveiling(table, meal.ordered, dinner.waiter.dignity), edit rng),
     transformation_sheet(table, meal, edit rng),
     Sheet { name: "mischief", columns: 8, frames: close_ups(table, mischief, edit rng) },
+    sheet_of("double-take", 8, dinner.diner.double_take(dinner.dish, dinner.setting), edit rng),
     bill_sheet(dinner.dish, table, meal, edit rng),
   ]
 }
