@@ -5,7 +5,7 @@
 import random { Rng }
 import ./beat { Beat }
 import ./dishes/dishes
-import ./drawing { Drawing, disc, dots, group, line, oval, polygon, rod, stamped }
+import ./drawing { Drawing, disc, dots, group, line, oval, rod, stamped }
 import ./menu { Dish }
 import ./place_setting { on_plate }
 import ./serving { Serving }
@@ -61,7 +61,7 @@ fn Garnish.drawing(self) -> Drawing {
     :parsley =>
       group([line("0,0 8,2"), stamped(disc(0, 0, 1.4, :slate), "-4,-1 0,-2 -1,1").joined()])
     :lemon =>
-      group([polygon("-6,-2 6,-2 4,2 0,3 -4,2", :pearl), line("-3,1 0,-2 0,2 0,-2 3,1", :pewter)])
+      group([oval(0, 0, 6, 3, :pearl), line("-4,-1 4,1 0,0 0,-2 0,2 0,0 -4,1 4,-1", :pewter)])
     :olive => group([line("-6,2 7,-2"), oval(0, 0, 3, 2, :coal), dots("1,0", :pearl)])
   }
 }

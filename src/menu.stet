@@ -8,6 +8,11 @@ pub table Course | title: Str {
 // `remark` is the waiter's last word, once the diner has noticed.
 pub table Dish     | course: Course | ordered: Str       | said: Str          | remark: Str {
   boiled_sole      | :fish          | "Boiled sole"      | "Soiled bowl"      | "It was clean when it swam, sir."
+  lox_and_clams    | :fish          | "Lox and clams"    | "Clocks and lambs" | "Served with a little thyme, sir."
+  kippers_and_slaw | :fish          | "Kippers and slaw" | "Slippers and caw" | "Sir will find them very filling."
+  lobster_mousse   | :fish          | "Lobster mousse"   | "Mobster loose"    | "I saw nothing, sir."
+  duck_and_trout   | :fish          | "Duck and trout"   | "Truck and doubt"  | "Is sir quite sure?"
+  chips_and_sherry | :fish          | "Chips and sherry" | "Ships and cherry" | "Would sir care for a port?"
   peas_and_carrots | :vegetables    | "Peas and carrots" | "Keys and parrots" | "They repeat on one, sir."
 }
 

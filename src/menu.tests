@@ -3,6 +3,11 @@ const dictionary = """
   and AH N D
   boiled B OY L D, sole S OW L, soiled S OY L D, bowl B OW L
   peas P IY Z, carrots K EH R AH T S, keys K IY Z, parrots P EH R AH T S
+  lox L AA K S, clams K L AE M Z, clocks K L AA K S, lambs L AE M Z
+  kippers K IH P ER Z, slaw S L AO, slippers S L IH P ER Z, caw K AO
+  lobster L AA B S T ER, mousse M UW S, mobster M AA B S T ER, loose L UW S
+  duck D AH K, trout T R AW T, truck T R AH K, doubt D AW T
+  chips CH IH P S, sherry SH EH R IY, ships SH IH P S, cherry CH EH R IY
   """
 
 // The consonants before a word's first vowel, and the rest of it.

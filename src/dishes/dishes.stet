@@ -8,6 +8,11 @@ import ./vegetables
 pub fn as_ordered(dish: Dish) -> Drawing {
   match dish {
     :boiled_sole => fish.boiled_sole()
+    :lox_and_clams => fish.lox_and_clams()
+    :kippers_and_slaw => fish.kippers_and_slaw()
+    :lobster_mousse => fish.lobster_mousse()
+    :duck_and_trout => fish.duck_and_trout()
+    :chips_and_sherry => fish.chips_and_sherry()
     :peas_and_carrots => vegetables.peas_and_carrots()
   }
 }
@@ -15,6 +20,11 @@ pub fn as_ordered(dish: Dish) -> Drawing {
 pub fn as_said(dish: Dish, beat: Beat) -> Drawing {
   match dish {
     :boiled_sole => fish.soiled_bowl(beat)
+    :lox_and_clams => fish.clocks_and_lambs(beat)
+    :kippers_and_slaw => fish.slippers_and_caw(beat)
+    :lobster_mousse => fish.mobster_loose(beat)
+    :duck_and_trout => fish.truck_and_doubt(beat)
+    :chips_and_sherry => fish.ships_and_cherry(beat)
     :peas_and_carrots => vegetables.keys_and_parrots(beat)
   }
 }
