@@ -14,6 +14,11 @@ pub table Dish     | course: Course | ordered: Str       | said: Str          | 
   duck_and_trout   | :fish          | "Duck and trout"   | "Truck and doubt"  | "Is sir quite sure?"
   chips_and_sherry | :fish          | "Chips and sherry" | "Ships and cherry" | "Would sir care for a port?"
   peas_and_carrots | :vegetables    | "Peas and carrots" | "Keys and parrots" | "They repeat on one, sir."
+  snow_peas        | :vegetables    | "Snow peas"        | "Poe sneeze"       | "Shall I bring another? Nevermore?"
+  mound_of_rice    | :vegetables    | "Mound of rice"    | "Round of mice"    | "This round is on the house, sir."
+  pot_of_noodles   | :vegetables    | "Pot of noodles"   | "Knot of poodles"  | "One twirls them on the fork, sir."
+  mixed_nuts       | :vegetables    | "Mixed nuts"       | "Nixed mutts"      | "No dogs at the table, sir."
+  pears_and_cheese | :vegetables    | "Pears and cheese" | "Chairs and peas"  | "Sir did ask to be seated."
 }
 
 // Finds a dish by its name on the menu, whatever the case, and with hyphens or spaces.

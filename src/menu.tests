@@ -8,6 +8,12 @@ const dictionary = """
   lobster L AA B S T ER, mousse M UW S, mobster M AA B S T ER, loose L UW S
   duck D AH K, trout T R AW T, truck T R AH K, doubt D AW T
   chips CH IH P S, sherry SH EH R IY, ships SH IH P S, cherry CH EH R IY
+  of AH V
+  snow S N OW, poe P OW, sneeze S N IY Z
+  mound M AW N D, rice R AY S, round R AW N D, mice M AY S
+  pot P AA T, noodles N UW D AH L Z, knot N AA T, poodles P UW D AH L Z
+  mixed M IH K S T, nuts N AH T S, nixed N IH K S T, mutts M AH T S
+  pears P EH R Z, cheese CH IY Z, chairs CH EH R Z
   """
 
 // The consonants before a word's first vowel, and the rest of it.

@@ -70,8 +70,10 @@ fn shows_amount(chart: Frame, top: Int, amount: Int) -> Bool {
 
 test "each bill shows what a count of the picture beside it gives" {
   dish = each(Dish.all)
-  frames = frames_of(shoot(Dinner.new(u64(Int(dish)), dish)), "bill")
-  for pair in frames.chunks(2) {
+  dinner = Dinner.new(u64(Int(dish)), dish)
+  var rng = random.new(1)
+  meal = kitchen.prepare(dish, dinner.plating, edit rng)
+  for pair in bill_sheet(dish, dinner.setting.scene(), meal, edit rng).frames.chunks(2) {
     for shade in Shade.all {
       counted = pair[0].grays.count(gray => gray == shade.gray)
       expect shows_amount(pair[1], 21 + 9 * Int(shade), counted)

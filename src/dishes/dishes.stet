@@ -14,6 +14,11 @@ pub fn as_ordered(dish: Dish) -> Drawing {
     :duck_and_trout => fish.duck_and_trout()
     :chips_and_sherry => fish.chips_and_sherry()
     :peas_and_carrots => vegetables.peas_and_carrots()
+    :snow_peas => vegetables.snow_peas()
+    :mound_of_rice => vegetables.mound_of_rice()
+    :pot_of_noodles => vegetables.pot_of_noodles()
+    :mixed_nuts => vegetables.mixed_nuts()
+    :pears_and_cheese => vegetables.pears_and_cheese()
   }
 }
 
@@ -26,5 +31,10 @@ pub fn as_said(dish: Dish, beat: Beat) -> Drawing {
     :duck_and_trout => fish.truck_and_doubt(beat)
     :chips_and_sherry => fish.ships_and_cherry(beat)
     :peas_and_carrots => vegetables.keys_and_parrots(beat)
+    :snow_peas => vegetables.poe_sneeze(beat)
+    :mound_of_rice => vegetables.round_of_mice(beat)
+    :pot_of_noodles => vegetables.knot_of_poodles(beat)
+    :mixed_nuts => vegetables.nixed_mutts(beat)
+    :pears_and_cheese => vegetables.chairs_and_peas(beat)
   }
 }
