@@ -2,6 +2,7 @@
 
 pub table Course | title: Str {
   fish           | "Fish"
+  meat           | "Meat and game"
   vegetables     | "Vegetables and sides"
 }
 
@@ -13,6 +14,12 @@ pub table Dish     | course: Course | ordered: Str       | said: Str          | 
   lobster_mousse   | :fish          | "Lobster mousse"   | "Mobster loose"    | "I saw nothing, sir."
   duck_and_trout   | :fish          | "Duck and trout"   | "Truck and doubt"  | "Is sir quite sure?"
   chips_and_sherry | :fish          | "Chips and sherry" | "Ships and cherry" | "Would sir care for a port?"
+  hot_dog          | :meat          | "Hot dog"          | "Dot hog"          | "The chef spotted it himself, sir."
+  wings_and_kale   | :meat          | "Wings and kale"   | "Kings and whale"  | "It is a rather rich dish, sir."
+  quail_and_snacks | :meat          | "Quail and snacks" | "Snail and quacks" | "The ducks will bring the bill, sir."
+  pork_and_figs    | :meat          | "Pork and figs"    | "Fork and pigs"    | "Sir did say very rare."
+  roast_goat       | :meat          | "Roast goat"       | "Ghost wrote"      | "The recipe is not our own, sir."
+  rack_of_lamb     | :meat          | "Rack of lamb"     | "Lack of ram"      | "The ram is off, sir."
   peas_and_carrots | :vegetables    | "Peas and carrots" | "Keys and parrots" | "They repeat on one, sir."
   snow_peas        | :vegetables    | "Snow peas"        | "Poe sneeze"       | "Shall I bring another? Nevermore?"
   mound_of_rice    | :vegetables    | "Mound of rice"    | "Round of mice"    | "This round is on the house, sir."

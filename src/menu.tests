@@ -14,6 +14,12 @@ const dictionary = """
   pot P AA T, noodles N UW D AH L Z, knot N AA T, poodles P UW D AH L Z
   mixed M IH K S T, nuts N AH T S, nixed N IH K S T, mutts M AH T S
   pears P EH R Z, cheese CH IY Z, chairs CH EH R Z
+  hot HH AA T, dog D AA G, dot D AA T, hog HH AA G
+  wings W IH NG Z, kale K EY L, kings K IH NG Z, whale W EY L
+  quail K W EY L, snacks S N AE K S, snail S N EY L, quacks K W AE K S
+  pork P AO R K, figs F IH G Z, fork F AO R K, pigs P IH G Z
+  roast R OW S T, goat G OW T, ghost G OW S T, wrote R OW T
+  rack R AE K, lamb L AE M, lack L AE K, ram R AE M
   """
 
 // The consonants before a word's first vowel, and the rest of it.

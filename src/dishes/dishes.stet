@@ -3,6 +3,7 @@ import /src/beat { Beat }
 import /src/drawing { Drawing }
 import /src/menu { Dish }
 import ./fish
+import ./meat
 import ./vegetables
 
 pub fn as_ordered(dish: Dish) -> Drawing {
@@ -13,6 +14,12 @@ pub fn as_ordered(dish: Dish) -> Drawing {
     :lobster_mousse => fish.lobster_mousse()
     :duck_and_trout => fish.duck_and_trout()
     :chips_and_sherry => fish.chips_and_sherry()
+    :hot_dog => meat.hot_dog()
+    :wings_and_kale => meat.wings_and_kale()
+    :quail_and_snacks => meat.quail_and_snacks()
+    :pork_and_figs => meat.pork_and_figs()
+    :roast_goat => meat.roast_goat()
+    :rack_of_lamb => meat.rack_of_lamb()
     :peas_and_carrots => vegetables.peas_and_carrots()
     :snow_peas => vegetables.snow_peas()
     :mound_of_rice => vegetables.mound_of_rice()
@@ -30,6 +37,12 @@ pub fn as_said(dish: Dish, beat: Beat) -> Drawing {
     :lobster_mousse => fish.mobster_loose(beat)
     :duck_and_trout => fish.truck_and_doubt(beat)
     :chips_and_sherry => fish.ships_and_cherry(beat)
+    :hot_dog => meat.dot_hog(beat)
+    :wings_and_kale => meat.kings_and_whale(beat)
+    :quail_and_snacks => meat.snail_and_quacks(beat)
+    :pork_and_figs => meat.fork_and_pigs(beat)
+    :roast_goat => meat.ghost_wrote(beat)
+    :rack_of_lamb => meat.lack_of_ram(beat)
     :peas_and_carrots => vegetables.keys_and_parrots(beat)
     :snow_peas => vegetables.poe_sneeze(beat)
     :mound_of_rice => vegetables.round_of_mice(beat)
