@@ -1,5 +1,4 @@
 // The dish trembles, falls in, marches across the plate, and falls out as what the waiter said.
-import graph
 import math { pi }
 import ./kitchen { Meal }
 import ./parade
@@ -40,14 +39,14 @@ fn trembling(places: [Cell], lean: Int) -> Layout {
 
 // Returns the frames after `from`, of which the last is `to`. The pixels set off in a wave.
 fn crossing(food: Serving, from: [Cell], to: [Cell], frames: Int) -> List<Layout> {
-  goals = nearest_goals(food, from, to)
+  (starts, goals) = (in_strips(food, from), in_strips(food, to))
   columns = goals.map(cell => stage.column(cell))
   (some(left), some(right)) = (columns.min(), columns.max()) else panic("a dish has pixels")
   List.filled_by(frames, frame => {
     List.filled_by(from.size, index => {
       delay = F64(columns[index] - left) / F64(right - left)
       progress = (2 * F64(frame + 1) / F64(frames) - delay).clamp(0, 1)
-      along_hop(from[index], goals[index], progress)
+      along_hop(starts[index], goals[index], progress)
     })
   })
 }
@@ -62,21 +61,15 @@ fn along_hop(from: Cell, to: Cell, progress: F64) -> Cell {
     + x.round().to_int_clamped(0, stage.width - 1)
 }
 
-// Reorders `to` within each shade so that the walks are short, which keeps neighbors together.
-fn nearest_goals(food: Serving, from: [Cell], to: [Cell]) -> Layout {
-  var goals = Layout()
+// Reorders each shade's places into upright strips, from left to right and top to bottom. Pairing
+// off two layouts in that order keeps the walks short and neighbors together.
+fn in_strips(food: Serving, places: [Cell]) -> Layout {
+  var ordered = Layout()
   for shade in Shade.all {
     count = food.count(shade)
-    (starts, ends) = (from[goals.size..][..count], to[goals.size..][..count])
-    costs = starts.flat_map(start => ends.map(end => squared_distance(start, end)))
-    for choice in graph.min_cost_assignment(count, count, costs) {
-      goals.push(ends[choice else panic("there's a goal for each pixel")])
-    }
+    across = places[ordered.size..][..count].sorted_by(cell => stage.column(cell))
+    for strip in across.chunks(count.isqrt() + 1) { ordered.extend(strip.sorted()) }
   }
 
-  goals
-}
-
-fn squared_distance(a: Cell, b: Cell) -> u32 {
-  u32((stage.column(a) - stage.column(b)).pow(2) + (stage.row(a) - stage.row(b)).pow(2))
+  ordered
 }
