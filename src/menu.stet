@@ -4,6 +4,7 @@ pub table Course | title: Str {
   fish           | "Fish"
   meat           | "Meat and game"
   vegetables     | "Vegetables and sides"
+  sweets         | "Sweets and drinks"
 }
 
 // `remark` is the waiter's last word, once the diner has noticed.
@@ -26,6 +27,12 @@ pub table Dish     | course: Course | ordered: Str       | said: Str          | 
   pot_of_noodles   | :vegetables    | "Pot of noodles"   | "Knot of poodles"  | "One twirls them on the fork, sir."
   mixed_nuts       | :vegetables    | "Mixed nuts"       | "Nixed mutts"      | "No dogs at the table, sir."
   pears_and_cheese | :vegetables    | "Pears and cheese" | "Chairs and peas"  | "Sir did ask to be seated."
+  jelly_beans      | :sweets        | "Jelly beans"      | "Belly jeans"      | "It goes straight to the hips, sir."
+  honey_bun        | :sweets        | "Honey bun"        | "Bunny Hun"        | "It has already sacked the salad, sir."
+  muffin_and_pop   | :sweets        | "Muffin and pop"   | "Puffin and mop"   | "He cleans up after himself, sir."
+  tea_and_buns     | :sweets        | "Tea and buns"     | "Bee and tons"     | "Just something light, sir."
+  mug_of_juice     | :sweets        | "Mug of juice"     | "Jug of moose"     | "Freshly squeezed in, sir."
+  flan_and_pies    | :sweets        | "Flan and pies"    | "Pan and flies"    | "At least they are not in the soup."
 }
 
 // Finds a dish by its name on the menu, whatever the case, and with hyphens or spaces.

@@ -20,6 +20,12 @@ const dictionary = """
   pork P AO R K, figs F IH G Z, fork F AO R K, pigs P IH G Z
   roast R OW S T, goat G OW T, ghost G OW S T, wrote R OW T
   rack R AE K, lamb L AE M, lack L AE K, ram R AE M
+  jelly JH EH L IY, beans B IY N Z, belly B EH L IY, jeans JH IY N Z
+  honey HH AH N IY, bun B AH N, bunny B AH N IY, hun HH AH N
+  muffin M AH F IH N, pop P AA P, puffin P AH F IH N, mop M AA P
+  tea T IY, buns B AH N Z, bee B IY, tons T AH N Z
+  mug M AH G, juice JH UW S, jug JH AH G, moose M UW S
+  flan F L AE N, pies P AY Z, pan P AE N, flies F L AY Z
   """
 
 // The consonants before a word's first vowel, and the rest of it.

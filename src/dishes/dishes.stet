@@ -4,8 +4,10 @@ import /src/drawing { Drawing }
 import /src/menu { Dish }
 import ./fish
 import ./meat
+import ./sweets
 import ./vegetables
 
+// Plating resizes this and may mirror it, so it mustn't have any lettering.
 pub fn as_ordered(dish: Dish) -> Drawing {
   match dish {
     :boiled_sole => fish.boiled_sole()
@@ -26,6 +28,12 @@ pub fn as_ordered(dish: Dish) -> Drawing {
     :pot_of_noodles => vegetables.pot_of_noodles()
     :mixed_nuts => vegetables.mixed_nuts()
     :pears_and_cheese => vegetables.pears_and_cheese()
+    :jelly_beans => sweets.jelly_beans()
+    :honey_bun => sweets.honey_bun()
+    :muffin_and_pop => sweets.muffin_and_pop()
+    :tea_and_buns => sweets.tea_and_buns()
+    :mug_of_juice => sweets.mug_of_juice()
+    :flan_and_pies => sweets.flan_and_pies()
   }
 }
 
@@ -49,5 +57,11 @@ pub fn as_said(dish: Dish, beat: Beat) -> Drawing {
     :pot_of_noodles => vegetables.knot_of_poodles(beat)
     :mixed_nuts => vegetables.nixed_mutts(beat)
     :pears_and_cheese => vegetables.chairs_and_peas(beat)
+    :jelly_beans => sweets.belly_jeans(beat)
+    :honey_bun => sweets.bunny_hun(beat)
+    :muffin_and_pop => sweets.puffin_and_mop(beat)
+    :tea_and_buns => sweets.bee_and_tons(beat)
+    :mug_of_juice => sweets.jug_of_moose(beat)
+    :flan_and_pies => sweets.pan_and_flies(beat)
   }
 }

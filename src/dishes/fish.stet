@@ -302,7 +302,7 @@ pub fn chips_and_sherry() -> Drawing {
     block(-1, -49, 1, -44, :silver),
     polygon("-2,-45 2,-45 3,-33 8,-27 8,0 -8,0 -8,-27 -3,-33", :coal),
     block(-6, -21, 6, -7, :pearl).flat(),
-    curve("2,-18 -1,-19 -2,-16 2,-13 1,-10 -3,-10"),
+    stamped(disc(0, 0, 1, :slate).flat(), "-4,-17 0,-17 4,-17 -2,-13 2,-13 0,-9"),
   ])
 
   glass = group([
