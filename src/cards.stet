@@ -7,19 +7,21 @@ import ./menu { Dish }
 const text_width = 96
 const line_height = 12
 
-pub fn diners_order(dish: Dish) -> Text { "“{dish.ordered}, please.”" }
-
-pub fn waiters_reply(dish: Dish) -> Text { "“{dish.said}, very good.”" }
-
-pub fn last_word(dish: Dish) -> Text { "“{dish.remark}”" }
-
 // The dish's name gets a line to itself, so that the swap is easy to see.
-fn lines_of(speech: Str) -> List<Text> {
-  speech.replace(", ", ",\n").lines().flat_map(clause => wrapped(clause, text_width))
+pub fn diners_order(dish: Dish) -> List<Text> { ["“{dish.ordered},", "please.”"] }
+
+pub fn waiters_reply(dish: Dish) -> List<Text> { ["“{dish.said},", "very good.”"] }
+
+// The lines are as even as they can be without taking another.
+pub fn last_word(dish: Dish) -> List<Text> {
+  speech = "“{dish.remark}”"
+  line_count = wrapped(speech, text_width).size
+  var width = text_width
+  while width > 0 and wrapped(speech, width - 1).size == line_count { width -= 1 }
+  wrapped(speech, width)
 }
 
-pub fn card(speech: Str) -> Scene {
-  lines = lines_of(speech)
+pub fn card(lines: [Text]) -> Scene {
   top = 2 - lines.size * line_height / 2
   var art: List<Drawing> = [border()]
   for index, text in lines {
@@ -43,13 +45,15 @@ fn border() -> Drawing {
 }
 
 test "the waiter's card reads as the brief has it" {
-  expect lines_of(waiters_reply(:peas_and_carrots)) == ["“Keys and parrots,", "very good.”"]
+  expect waiters_reply(:peas_and_carrots) == ["“Keys and parrots,", "very good.”"]
 }
 
 test "every speech fits inside the border" {
   dish = each(Dish.all)
   for speech in [diners_order(dish), waiters_reply(dish), last_word(dish)] {
-    expect lines_of(speech).size <= 4
-    expect lines_of(speech).all(text => lettering.width_of(text) <= text_width)
+    expect speech.size <= 4
+    expect speech.all(text => lettering.width_of(text) <= text_width)
   }
 }
+
+expect last_word(:peas_and_carrots) == ["“They repeat", "on one, sir.”"]

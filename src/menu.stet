@@ -11,7 +11,7 @@ pub table Course | title: Str {
 pub table Dish     | course: Course | ordered: Str       | said: Str          | remark: Str {
   boiled_sole      | :fish          | "Boiled sole"      | "Soiled bowl"      | "It was clean when it swam, sir."
   lox_and_clams    | :fish          | "Lox and clams"    | "Clocks and lambs" | "Served with a little thyme, sir."
-  kippers_and_slaw | :fish          | "Kippers and slaw" | "Slippers and caw" | "Sir will find them very filling."
+  kippers_and_slaw | :fish          | "Kippers and slaw" | "Slippers and caw" | "Does sir not care to eat crow?"
   lobster_mousse   | :fish          | "Lobster mousse"   | "Mobster loose"    | "I saw nothing, sir."
   duck_and_trout   | :fish          | "Duck and trout"   | "Truck and doubt"  | "Is sir quite sure?"
   chips_and_sherry | :fish          | "Chips and sherry" | "Ships and cherry" | "Would sir care for a port?"
@@ -22,7 +22,7 @@ pub table Dish     | course: Course | ordered: Str       | said: Str          | 
   roast_goat       | :meat          | "Roast goat"       | "Ghost wrote"      | "The recipe is not our own, sir."
   rack_of_lamb     | :meat          | "Rack of lamb"     | "Lack of ram"      | "The ram is off, sir."
   peas_and_carrots | :vegetables    | "Peas and carrots" | "Keys and parrots" | "They repeat on one, sir."
-  snow_peas        | :vegetables    | "Snow peas"        | "Poe sneeze"       | "Shall I bring another? Nevermore?"
+  snow_peas        | :vegetables    | "Snow peas"        | "Poe sneeze"       | "A second helping? Nevermore, sir."
   mound_of_rice    | :vegetables    | "Mound of rice"    | "Round of mice"    | "This round is on the house, sir."
   pot_of_noodles   | :vegetables    | "Pot of noodles"   | "Knot of poodles"  | "One twirls them on the fork, sir."
   mixed_nuts       | :vegetables    | "Mixed nuts"       | "Nixed mutts"      | "No dogs at the table, sir."
