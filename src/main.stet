@@ -40,7 +40,7 @@ fn serve(dinner: Dinner, folder: Path, scale: Scale) {
   io.make_folders(folder)
   Console.print("{cards.diners_order(dinner.dish).join(" ")} (seed {dinner.seed})")
   Console.print(cards.waiters_reply(dinner.dish).join(" "))
-  for sheet in reels.shoot(dinner) {
+  for sheet in reels.shoot(dinner).sheets() {
     io.save("{folder}/{sheet.name}.ppm", sheet.ppm(scale), durable: false)
     Console.print("  {sheet.name}.ppm: {sheet.frames.size} frames, {sheet.columns} to a row")
   }

@@ -13,20 +13,45 @@ import ./shade { Shade }
 import ./sheet { Sheet }
 import ./transformation { transformation }
 
-pub fn shoot(dinner: Dinner) -> List<Sheet> {
+pub data Reels {
+  cards: Sheet,
+  walk: Sheet,
+  cover: Sheet,
+  transformation: Sheet,
+  mischief: Sheet,
+  double_take: Sheet,
+  bill: Sheet,
+}
+
+pub fn Reels.sheets(self) -> List<Sheet> {
+  [@cards, @walk, @cover, @transformation, @mischief, @double_take, @bill]
+}
+
+pub fn shoot(dinner: Dinner) -> Reels {
+  // The kitchen wastes nothing: all through the transformation, each gray has as many pixels as it
+  // has in the two dishes on the bill.
+  claim result.transformation.frames.size == 48 and result.bill.frames.size == 4
+  claim every frame in result.transformation.frames {
+    every shade: Shade {
+      frame.count(shade) == result.bill.frames[0].count(shade)
+        and frame.count(shade) == result.bill.frames[2].count(shade)
+    }
+  }
+
   var rng = random.stream(dinner.seed, 1)
   table = dinner.setting.scene()
   meal = kitchen.prepare(dinner.dish, dinner.plating, edit rng)
   mischief = beat.all().map(now => kitchen.as_said(dinner.dish, now))
-  [
-    sheet_of("cards", frames_per_card, title_cards(dinner), edit rng),
-    sheet_of("walk", 8, beat.all().map(now => dinner.waiter.walking(now)), edit rng),
-    cover_sheet(unveiling(table, meal.ordered, dinner.waiter.dignity), edit rng),
-    transformation_sheet(table, meal, edit rng),
-    Sheet { name: "mischief", columns: 8, frames: close_ups(table, mischief, edit rng) },
-    sheet_of("double-take", 8, dinner.diner.double_take(dinner.dish, dinner.setting), edit rng),
-    bill_sheet(dinner.dish, table, meal, edit rng),
-  ]
+  double_take = dinner.diner.double_take(dinner.dish, dinner.setting)
+  Reels {
+    cards: sheet_of("cards", frames_per_card, title_cards(dinner), edit rng),
+    walk: sheet_of("walk", 8, beat.all().map(now => dinner.waiter.walking(now)), edit rng),
+    cover: cover_sheet(unveiling(table, meal.ordered, dinner.waiter.dignity), edit rng),
+    transformation: transformation_sheet(table, meal, edit rng),
+    mischief: Sheet { name: "mischief", columns: 8, frames: close_ups(table, mischief, edit rng) },
+    double_take: sheet_of("double-take", 8, double_take, edit rng),
+    bill: bill_sheet(dinner.dish, table, meal, edit rng),
+  }
 }
 
 fn cover_sheet(moments: [(Scene, Serving)], edit rng: Rng) -> Sheet {
@@ -35,7 +60,7 @@ fn cover_sheet(moments: [(Scene, Serving)], edit rng: Rng) -> Sheet {
 }
 
 fn transformation_sheet(table: Scene, meal: Meal, edit rng: Rng) -> Sheet {
-  // The kitchen wastes nothing.
+  claim result.frames.size == 48
   claim every frame in result.frames {
     every shade: Shade { frame.count(shade) == meal.ordered.count(shade) }
   }
@@ -57,6 +82,12 @@ fn close_ups(table: Scene, servings: [Serving], edit rng: Rng) -> List<Frame> {
 }
 
 fn bill_sheet(dish: Dish, table: Scene, meal: Meal, edit rng: Rng) -> Sheet {
+  claim result.frames.size == 4
+  claim every shade: Shade {
+    result.frames[0].count(shade) == meal.ordered.count(shade)
+      and result.frames[2].count(shade) == meal.said.count(shade)
+  }
+
   frames = [
     film.shoot_food(table, meal.ordered, edit rng),
     film.shoot(bill(dish.ordered, "before", meal.ordered), edit rng),

@@ -49,11 +49,6 @@ test "no result is cut off by the frame as it misbehaves" {
   }
 }
 
-fn frames_of(sheets: [Sheet], name: Str) -> List<Frame> {
-  sheet = sheets.first_where(each_sheet => each_sheet.name == name) else panic("a sheet is missing")
-  sheet.frames
-}
-
 // Whether the bill's column of amounts shows just this number, on the line that starts at `top`.
 fn shows_amount(chart: Frame, top: Int, amount: Int) -> Bool {
   digits =
@@ -88,12 +83,12 @@ fn food_in(frame: Frame) -> List<u8> { frame.grays.map(gray => gray * (gray % 2)
 
 test "a transformation runs from the order to the loop, and never gains or loses a pixel" {
   dish = each(Dish.all)
-  sheets = shoot(Dinner.new(u64(100 + Int(dish)), dish))
-  foods = frames_of(sheets, "transformation").map(frame => food_in(frame))
+  reels = shoot(Dinner.new(u64(100 + Int(dish)), dish))
+  foods = reels.transformation.frames.map(frame => food_in(frame))
   expect foods.size == 48
-  expect foods[0] == food_in(frames_of(sheets, "bill")[0])
-  expect foods[0] == food_in(frames_of(sheets, "cover")[15])
-  expect foods[47] == food_in(frames_of(sheets, "mischief")[0])
+  expect foods[0] == food_in(reels.bill.frames[0])
+  expect foods[0] == food_in(reels.cover.frames[15])
+  expect foods[47] == food_in(reels.mischief.frames[0])
   pixels = foods[0].sorted()
   for index in 1..foods.size {
     expect foods[index] != foods[index - 1]

@@ -12,6 +12,7 @@ const fall_in_frames = 12
 const fall_out_frames = 16
 
 pub fn transformation(meal: Meal) -> List<Serving> {
+  claim result.size == 48
   claim every food in result {
     every shade: Shade { food.count(shade) == meal.ordered.count(shade) }
   }
