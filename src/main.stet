@@ -4,6 +4,7 @@ import io
 import ./cards
 import ./dinner { Dinner }
 import ./menu
+import ./projector
 import ./reels
 import ./sheet { Scale }
 
@@ -40,10 +41,14 @@ fn serve(dinner: Dinner, folder: Path, scale: Scale) {
   io.make_folders(folder)
   Console.print("{cards.diners_order(dinner.dish).join(" ")} (seed {dinner.seed})")
   Console.print(cards.waiters_reply(dinner.dish).join(" "))
-  for sheet in reels.shoot(dinner).sheets() {
+  footage = reels.shoot(dinner)
+  for sheet in footage.sheets() {
     io.save("{folder}/{sheet.name}.ppm", sheet.ppm(scale), durable: false)
     Console.print("  {sheet.name}.ppm: {sheet.frames.size} frames, {sheet.columns} to a row")
   }
+
+  io.save("{folder}/film.svg", projector.svg(footage), durable: false)
+  Console.print("  film.svg: all of it, to play in a browser")
 }
 
 fn main() -> u8 {

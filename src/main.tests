@@ -20,6 +20,7 @@ test "an order is repeated wrongly, and its sheets are saved" with scenarios {
       “Keys and parrots, very good.”
       """)
     expect saved("dinner/mischief.ppm").starts_with("P6\n1024 192\n255\n")
+    expect saved("dinner/film.svg").starts_with("<svg ")
   })
 }
 

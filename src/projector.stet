@@ -1,0 +1,76 @@
+// Cuts the sheets together as one animated SVG, so that a browser can play the whole dinner.
+// Only numbers go into the markup, so nothing needs escaping.
+import ./film { Frame }
+import ./reels { Reels }
+import ./stage
+
+const frames_per_second = 10
+
+// Plays `frames` in a loop for `length` frames.
+data Shot { frames: List<Frame>, length: Int }
+
+fn running_order(reels: Reels) -> List<Shot> {
+  cards = reels.cards.frames.chunks(reels.cards.columns).list()
+  bill = reels.bill.frames
+  [
+    Shot { frames: cards[0], length: 20 },
+    Shot { frames: cards[1], length: 20 },
+    played(reels.walk.frames, times: 2),
+    played(reels.cover.frames),
+    Shot { frames: bill[..1], length: 10 },
+    played(reels.transformation.frames),
+    played(reels.mischief.frames, times: 3),
+    played(reels.double_take.frames),
+    Shot { frames: cards[2], length: 24 },
+    Shot { frames: bill[1..2], length: 15 },
+    Shot { frames: bill[3..], length: 15 },
+  ]
+}
+
+fn played(frames: [Frame], times: Int = 1) -> Shot { Shot { frames, length: times * frames.size } }
+
+// The frames are stacked in a strip, which jumps past the window as film does past a gate.
+pub fn svg(reels: Reels) -> Text {
+  var strip = List<Text>(), jumps = List<Text>()
+  for shot in running_order(reels) {
+    for tick in 0..shot.length {
+      jumps.push("0 {-(strip.size + tick % shot.frames.size) * stage.height}")
+    }
+
+    for frame in shot.frames { strip.push(picture(frame, strip.size * stage.height)) }
+  }
+
+  """
+    <svg xmlns="http://www.w3.org/2000/svg" viewBox="0 0 {stage.width} {stage.height}"
+      style="background: black" shape-rendering="crispEdges">
+    <svg width="{stage.width}" height="{stage.height}"><g>
+    <animateTransform attributeName="transform" type="translate" calcMode="discrete"
+      values="{jumps.join(";")}" dur="{jumps.size * 1000 / frames_per_second}ms"
+      repeatCount="indefinite"/>
+    {strip.join("")}</g></svg></svg>
+    """
+}
+
+fn picture(frame: Frame, top: Int) -> Text {
+  var paths = List<Text>()
+  for gray, path in strokes(frame.grays) {
+    paths.push("<path stroke='#{gray.hex(2).repeat(3)}' d='{path}'/>")
+  }
+
+  // A stroke is centered on its path, so the paths run along the middle of each row.
+  "<g transform='translate(0 {top}.5)'>{paths.join("")}</g>\n"
+}
+
+// Returns a path for each gray, with a horizontal stroke for each run of it.
+fn strokes(grays: [u8]) -> Map<u8, Text> {
+  var paths = Map<u8, Text>()
+  for y, row in grays.chunks(stage.width) {
+    var x = 0
+    for run in row.chunks_by(gray => gray) {
+      paths.get_or_insert(run[0], "").add("M{x} {y}h{run.size}")
+      x += run.size
+    }
+  }
+
+  paths
+}

@@ -1,0 +1,19 @@
+import ./dinner { Dinner }
+import ./reels as studio
+
+test "runs of one gray become strokes" {
+  var grays = List.filled(2 * stage.width, u8(8))
+  grays[stage.width + 5] = 200
+  expect strokes(grays) == Map.of_pairs([(u8(8), "M0 0h128M0 1h5M6 1h122"), (200, "M5 1h1")])
+}
+
+test "the film shows every shot for its length, and never cuts a loop short" {
+  reels = studio.shoot(Dinner.new(1))
+  shots = running_order(reels)
+  expect shots.all(shot => shot.length % shot.frames.size == 0)
+
+  text = svg(reels)
+  expect text.count("<g transform") == shots.sum(shot => shot.frames.size)
+  expect text.count(";") + 1 == shots.sum(shot => shot.length)
+  expect text.contains("values=\"0 0;0 -96;0 -192;0 -288;0 0;")
+}
