@@ -2,7 +2,7 @@
 import random { Rng }
 import ./diner { Diner, Hat }
 import ./face { Face, Hair, Nose, Whiskers }
-import ./kitchen { Garnish, Plating }
+import ./kitchen { Garnish, Pile, Plating }
 import ./menu { Dish }
 import ./place_setting { Cloth, PlaceSetting, Rim }
 import ./waiter { Dignity, Waiter }
@@ -26,7 +26,7 @@ pub fn Dinner.new(seed: u64, order: Dish? = none) -> Dinner {
     setting: PlaceSetting { cloth: pick(Cloth.all, edit rng), rim: pick(Rim.all, edit rng) },
     plating: Plating {
       is_mirrored: rng.chance(0.5),
-      pile_percent: rng.between(-8, 8),
+      pile: pick(Pile.all, edit rng),
       garnish: pick(Garnish.all, edit rng),
       is_garnish_left: rng.chance(0.5),
     },

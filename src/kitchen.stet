@@ -15,10 +15,13 @@ import ./stage
 
 pub type Garnish = bare | parsley | lemon | olive
 
-// How much taller than usual the food is piled.
-pub type Pile = Int where -8 <= it <= 8
+pub table Pile | height: F64 {
+  low          | 0.92
+  level        | 1
+  high         | 1.08
+}
 
-pub data Plating { is_mirrored: Bool, pile_percent: Pile, garnish: Garnish, is_garnish_left: Bool }
+pub data Plating { is_mirrored: Bool, pile: Pile, garnish: Garnish, is_garnish_left: Bool }
 
 pub data Meal { ordered: Serving, said: Serving }
 
@@ -48,8 +51,8 @@ fn portion(food: Drawing, plating: Plating, budget: Int) -> List<Dab> {
 }
 
 fn plated(food: Drawing, plating: Plating, size: F64) -> List<Dab> {
-  helping = food.scaled(size)
-    .stretched(if plating.is_mirrored { -1 } else { 1 }, 1 + F64(plating.pile_percent) / 100)
+  helping =
+    food.scaled(size).stretched(if plating.is_mirrored { -1 } else { 1 }, plating.pile.height)
 
   garnish = plating.garnish.drawing().at(if plating.is_garnish_left { -24 } else { 24 }, 9)
   sketch(on_plate(group([helping, garnish])))

@@ -1,4 +1,5 @@
 import ./dinner { Dinner }
+import ./transformation { trembling }
 
 fn meal_for(dish: Dish, seed: Int) -> Meal {
   var rng = random.new(seed)
@@ -12,15 +13,24 @@ test "the order and the result have the same pixels in different places" {
     == meal.said.cells.filter_map(cell => cell?.gray).sorted()
 }
 
-test "every plating of every dish is in the frame, with few crumbs" {
+test "every plating of every dish is in the frame, with room to tremble and few crumbs" {
+  set_time_limit(120s)
   dish = each(Dish.all)
   budget = as_said(dish, beat.first).size()
+  food = dishes.as_ordered(dish)
   for garnish in Garnish.all {
-    for pile_percent in -8..=8 by 8 {
-      plating = Plating { is_mirrored: false, pile_percent, garnish, is_garnish_left: true }
-      helping = portion(dishes.as_ordered(dish), plating, budget)
-      expect 0 <= budget - helping.size <= budget / 25
-      expect helping.all(dab => 4 < stage.column(dab.cell) < 124 and 2 < stage.row(dab.cell) < 92)
+    for pile in Pile.all {
+      for (is_mirrored, is_garnish_left) in [
+        (false, false),
+        (false, true),
+        (true, false),
+        (true, true),
+      ] {
+        helping = portion(food, Plating { is_mirrored, pile, garnish, is_garnish_left }, budget)
+        expect 0 <= budget - helping.size <= budget / 25
+        expect helping.all(dab => 4 < stage.column(dab.cell) < 124 and 2 < stage.row(dab.cell) < 92)
+        expect trembling(helping.map(dab => dab.cell)).size == 8
+      }
     }
   }
 }

@@ -6,7 +6,7 @@ import ./stage
 pub data Sheet { name: Text, columns: Int, frames: List<Frame> }
   where columns >= 1 and frames.size % columns == 0
 
-// The side of the square that each pixel becomes. At 8, the largest sheet is about 130 MB.
+// The side of the square that each pixel becomes. At 8, the largest sheet is 113 MB.
 pub type Scale = Int where 1 <= it <= 8
 
 pub fn Sheet.ppm(self, scale: Scale) -> List<u8> {

@@ -23,7 +23,7 @@ pub fn transformation(meal: Meal) -> List<Serving> {
 fn choreography(meal: Meal) -> List<Layout> {
   start = meal.ordered.layout()
   march = List.filled_by(parade.steps + 1, step => parade.formation(start.size, step))
-  shudders.map(lean => trembling(start, lean))
+  trembling(start)
     + crossing(meal.ordered, start, march[0], fall_in_frames)
     + march[1..]
     + crossing(meal.ordered, march[parade.steps], meal.said.layout(), fall_out_frames)
@@ -31,11 +31,11 @@ fn choreography(meal: Meal) -> List<Layout> {
 
 // Whole rows slide, the higher the farther, so the dish wobbles like a jelly and stays in one
 // piece.
-fn trembling(places: [Cell], lean: Int) -> Layout {
-  places.map(cell => {
+pub fn trembling(places: [Cell]) -> List<Layout> {
+  shudders.map(lean => places.map(cell => {
     y = stage.row(cell)
     stage.cell_at(stage.column(cell) + lean * (110 - y) / 40, y) else panic("a dish has elbow room")
-  })
+  }))
 }
 
 // Returns the frames after `from`, of which the last is `to`. The pixels set off in a wave.

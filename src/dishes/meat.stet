@@ -130,7 +130,7 @@ pub fn quail_and_snacks() -> Drawing {
   ])
 
   pretzel = hose("-7,6 3,-4 8,-7 12,-2 8,6 0,8 -8,6 -12,-2 -8,-7 -3,-4 7,6", 3, :slate)
-  group([quail.at(-24, 0), popcorn.at(31, -7), pretzel.at(11, -1)])
+  group([quail.at(-21, 0), popcorn.at(30, -7), pretzel.at(12, 0)])
 }
 
 pub fn snail_and_quacks(beat: Beat) -> Drawing {
