@@ -12,3 +12,11 @@
 5. **Frames line up.** They're all one size, on a grid with no gaps, and the plate never moves. The transformation starts on the dish that was uncovered, and ends on the first frame of the loop.
 6. **Loops close.** The frame that would follow a loop's last is its first.
 7. **The same order and seed always give the same dinner.**
+
+## Other rules
+- A dish's name may be typed in any case, with spaces or hyphens. The menu doesn't give away what it becomes.
+- Naming a dish changes nothing else that the seed decides.
+- A seed is a whole number from 0 to 2^64 - 1.
+- Plating varies only the dish as it's ordered. A dish's result, and so its bill, is the same for every seed.
+- An order replaces the files of an earlier one in the same folder, and leaves other files alone.
+- A bad command line or an unknown dish exits with 2, and saves nothing. A file that can't be saved exits with 1, and the sheets before it stay.
