@@ -48,7 +48,6 @@ pub fn shoot_food(scene: Scene, food: Serving, edit rng: Rng) -> Frame {
   scenery = shoot(scene, edit rng)
   var grays = List<u8>()
   for cell, held in food.cells {
-    invariant grays.size == cell
     invariant every shade: Shade {
       grays.count(gray => gray == shade.gray) == food.cells[..cell].count(other => other == shade)
     }

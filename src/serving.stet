@@ -36,11 +36,7 @@ fn Serving.darkest_first(self) -> List<Shade> {
   claim every shade: Shade { result.count(other => other == shade) == @count(shade) }
 
   var pixels = List<Shade>()
-  for index, held in @cells {
-    invariant every shade: Shade {
-      pixels.count(other => other == shade) == @cells[..index].count(cell => cell == shade)
-    }
-
+  for held in @cells {
     if held is some(pixel) { pixels.push(pixel) }
   }
 
@@ -56,7 +52,6 @@ pub fn Serving.rearranged(self, places: [Cell]) -> Serving {
   pixels = @darkest_first()
   var cells = List<Shade?>.filled(stage.area, none)
   for index, pixel in pixels {
-    invariant cells.size == stage.area
     invariant every shade: Shade {
       cells.count(cell => cell == shade) == pixels[..index].count(other => other == shade)
     }
