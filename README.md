@@ -39,7 +39,7 @@ To add a dish, give it a row in src/menu.stet, its sounds in src/menu.tests, and
 
 **Proved,** for every dish and seed: each of the transformation's 48 frames has exactly as many pixels in each of the six food grays as the two dishes pictured on the bill. Those pixels are all food, however the film flickers. The proof is about the frames before they're written to a file, and doesn't rule out a panic.
 
-**Only tested,** for every dish:
+**Only tested,** on every dish and every degree of dignity:
 - The saved PPM files have those same counts, and the numbers on the bill match them.
 - The transformation starts on the uncovered dish, and ends on the loop's first frame.
 - The walk and the mischief come back to their first frames without a jump.
