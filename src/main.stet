@@ -25,19 +25,26 @@ Order is cli.Cli {
   seed as "-s --seed N", out as "-o --out FOLDER", scale as "--scale N"
 }
 
-fn take_order(words: [Text], order: Order) -> u8 {
+fn take_order(words: [Text], order: Order) -> u8 uses files, Console, Log, Random {
+  // Chance is only for choosing a seed, when the order has none.
+  claim if order.seed is not none { draw_seed never called }
+  claim never uses Random except [draw_seed]
+
   dish = menu.find(words.join(" "))
   if dish is none and not words.is_empty() {
     return io.report(2, "waiter: that's not on the menu, sir. Try `waiter menu`.")
   }
 
-  dinner = Dinner.new(order.seed else u64(Random.below(1_000_000)), dish)
+  dinner = Dinner.new(order.seed else draw_seed(), dish)
   folder: Path = order.out?.path() else "dinner"
   serve(dinner, folder, order.scale) catch e { return io.report(1, "waiter: {e}") }
   0
 }
 
-fn serve(dinner: Dinner, folder: Path, scale: Scale) {
+fn draw_seed() -> u64 { u64(Random.below(1_000_000)) }
+
+// It may not use Random or Clock, so the same dinner always gives the same files.
+fn serve(dinner: Dinner, folder: Path, scale: Scale) uses files, Console {
   io.make_folders(folder)
   Console.print("{cards.diners_order(dinner.dish).join(" ")} (seed {dinner.seed})")
   Console.print(cards.waiters_reply(dinner.dish).join(" "))

@@ -28,13 +28,39 @@ fn saved(path: Str) -> List<u8> {
   scenarios.read_file_bytes(path) else panic("it wasn't saved")
 }
 
+const file_names = [
+  "cards.ppm", "walk.ppm", "cover.ppm", "transformation.ppm", "mischief.ppm", "double-take.ppm",
+  "bill.ppm", "film.svg",
+]
+
+// Names the files, so that a failure doesn't print megabytes of pixels.
+fn files_that_differ(one: Str, other: Str) -> List<Str> {
+  file_names.filter(name => saved("{one}/{name}") != saved("{other}/{name}"))
+}
+
 test "a seed always orders the same dinner, and another seed a different one" with scenarios {
   with_tool(() => {
     first = run_command("order --seed 5 --scale 1 --out a")
+    scenarios.move_clock(scenarios.day)
     expect run_command("order --seed 5 --scale 1 --out b") == first
     expect run_command("order --seed 6 --scale 1 --out c").exit_code == 0
-    expect saved("a/mischief.ppm") == saved("b/mischief.ppm")
-    expect saved("a/mischief.ppm") != saved("c/mischief.ppm")
+    expect files_that_differ("a", "b") == []
+    expect files_that_differ("a", "c") == file_names
+  })
+}
+
+fn printed_seed(stdout: Str) -> u64 {
+  (_, some(rest)) = stdout.cut_text("(seed ") else panic("no seed was printed")
+  rest.cut(')').0.to_u64() else panic("the seed isn't a number")
+}
+
+test "with no seed, a new one is drawn, and it orders that dinner again" with scenarios {
+  with_tool(() => {
+    first = run_command("order --scale 1 --out a")
+    seed = printed_seed(first.stdout)
+    expect run_command("order --seed {seed} --scale 1 --out b") == first
+    expect files_that_differ("a", "b") == []
+    expect printed_seed(run_command("order --scale 1 --out c").stdout) != seed
   })
 }
 
