@@ -1,5 +1,6 @@
 // These tests run the real main on a simulated machine.
 import server/scenarios { run_command }
+import ./reading
 
 fn with_tool(scene: fn()) { scenarios.run(main, autostart: false, scene) }
 
@@ -26,6 +27,31 @@ test "an order is repeated wrongly, and its sheets are saved" with scenarios {
 
 fn saved(path: Str) -> List<u8> {
   scenarios.read_file_bytes(path) else panic("it wasn't saved")
+}
+
+// Cuts a sheet that was saved at scale 1 into its frames.
+fn saved_frames(path: Str) -> List<List<u8>> {
+  file = saved(path)
+  header = file.split('\n').list().first_items(3).map(line => line.utf8_lossy())
+  [some(width), some(height)] = header[1].words().map(word => word.to_int()) else {
+    panic("a PPM gives its size")
+  }
+
+  pixels = file.last_items(3 * width * height)
+  columns = width / 128
+  List.filled_by(columns * height / 96, frame => List.filled_by(128 * 96, cell => {
+    pixels[3 * ((frame / columns * 96 + cell / 128) * width + frame % columns * 128 + cell % 128)]
+  }))
+}
+
+test "the saved cards read as the brief has it" with scenarios {
+  with_tool(() => {
+    expect run_command("order peas and carrots --seed 7 --scale 1").exit_code == 0
+    speeches = saved_frames("dinner/cards.ppm").map(frame => reading.card(frame))
+    expect speeches[0] == "“Peas and carrots, please.”"
+    expect speeches[4] == "“Keys and parrots, very good.”"
+    expect speeches[8] == "“They repeat on one, sir.”"
+  })
 }
 
 const file_names = [

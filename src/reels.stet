@@ -44,7 +44,7 @@ pub fn shoot(dinner: Dinner) -> Reels {
   mischief = beat.all().map(now => kitchen.as_said(dinner.dish, now))
   double_take = dinner.diner.double_take(dinner.dish, dinner.setting)
   Reels {
-    cards: sheet_of("cards", frames_per_card, title_cards(dinner), edit rng),
+    cards: cards_sheet(dinner.dish, edit rng),
     walk: sheet_of("walk", 8, beat.all().map(now => dinner.waiter.walking(now)), edit rng),
     cover: cover_sheet(unveiling(table, meal.ordered, dinner.waiter.dignity), edit rng),
     transformation: transformation_sheet(table, meal, edit rng),
@@ -101,10 +101,10 @@ fn bill_sheet(dish: Dish, table: Scene, meal: Meal, edit rng: Rng) -> Sheet {
 // A card is still, but it takes a few frames to flicker.
 const frames_per_card = 4
 
-fn title_cards(dinner: Dinner) -> List<Scene> {
-  dish = dinner.dish
+fn cards_sheet(dish: Dish, edit rng: Rng) -> Sheet {
   speeches = [cards.diners_order(dish), cards.waiters_reply(dish), cards.last_word(dish)]
-  speeches.flat_map(speech => List.filled(frames_per_card, cards.card(speech)))
+  scenes = speeches.flat_map(speech => List.filled(frames_per_card, cards.card(speech)))
+  sheet_of("cards", frames_per_card, scenes, edit rng)
 }
 
 fn sheet_of(name: Str, columns: Int, scenes: [Scene], edit rng: Rng) -> Sheet {

@@ -2,6 +2,7 @@ import ./beat { Beat }
 import ./dishes/dishes
 import ./lettering
 import ./place_setting { on_plate }
+import ./reading
 import ./sketch { sketch }
 import ./stage
 import ./waiter { Dignity, Waiter }
@@ -47,6 +48,16 @@ test "no result is cut off by the frame as it misbehaves" {
   for now in beat.all() {
     expect sketch(on_plate(dishes.as_said(dish, now))).all(dab => is_clear_of_edges(dab.cell))
   }
+}
+
+test "the cards read as the order, the waiter's muddle and his last word, a row for each" {
+  dish = each(Dish.all)
+  var rng = random.new(Int(dish))
+  cards = cards_sheet(dish, edit rng)
+  speeches = ["“{dish.ordered}, please.”", "“{dish.said}, very good.”", "“{dish.remark}”"]
+  expect cards.columns == 4
+  expect cards.frames.map(frame => reading.card(frame.grays))
+    == speeches.flat_map(speech => List.filled(4, speech))
 }
 
 // Whether the bill's column of amounts shows just this number, on the line that starts at `top`.

@@ -1,0 +1,131 @@
+// Reads the lettering in a picture, as a viewer would. It shares nothing with src/lettering.stet.
+import ./stage
+
+// What each character looks like, checked by eye. This isn't read from font.txt, since a letter
+// that was mislabeled there would then be read back as the one that was meant.
+const eye_chart = """
+  A B C D E F G H I J K L M
+  ..#.. ####. .###. ####. ##### ##### .###. #...# ### ..### #...# #... #.....#
+  .#.#. .#..# #...# .#..# .#..# .#..# #...# #...# .#. ...#. #..#. #... ##...##
+  #...# .#..# #.... .#..# .#... .#... #.... #...# .#. ...#. #.#.. #... #.#.#.#
+  #...# .###. #.... .#..# .###. .###. #..## ##### .#. ...#. ##... #... #..#..#
+  ##### .#..# #.... .#..# .#... .#... #...# #...# .#. ...#. #.#.. #... #.....#
+  #...# .#..# #...# .#..# .#..# .#... #...# #...# .#. #..#. #..#. #..# #.....#
+  #...# ####. .###. ####. ##### ###.. .###. #...# ### .##.. #...# #### #.....#
+
+  N O P Q R S T U V W X Y Z
+  #...# .###. ####. .###. ####. .#### ##### #...# #...# #.....# #...# #...# #####
+  ##..# #...# .#..# #...# .#..# #...# #.#.# #...# #...# #.....# #...# #...# #...#
+  ##..# #...# .#..# #...# .#..# #.... ..#.. #...# #...# #..#..# .#.#. .#.#. ...#.
+  #.#.# #...# .###. #...# .###. .###. ..#.. #...# #...# #..#..# ..#.. ..#.. ..#..
+  #..## #...# .#... #...# .#.#. ....# ..#.. #...# .#.#. #.#.#.# .#.#. ..#.. .#...
+  #..## #...# .#... #.#.# .#..# #...# ..#.. #...# .#.#. ##...## #...# ..#.. #...#
+  #...# .###. ###.. .###. ##..# ####. .###. .###. ..#.. #.....# #...# .###. #####
+  ..... ..... ..... ...## ..... ..... ..... ..... ..... ....... ..... ..... .....
+
+  a b c d e f g h i j k l m
+  .... #... ... ...# .... .## .... #... # .# #... #. .....
+  .... #... ... ...# .... #.. .... #... . .. #... #. .....
+  .##. ###. .## .### .##. ### .### ###. # .# #..# #. ####.
+  ...# #..# #.. #..# #..# #.. #..# #..# # .# #.#. #. #.#.#
+  .### #..# #.. #..# #### #.. #..# #..# # .# ##.. #. #.#.#
+  #..# #..# #.. #..# #... #.. #..# #..# # .# #.#. #. #.#.#
+  .### ###. .## .### .### #.. .### #..# # .# #..# .# #.#.#
+  .... .... ... .... .... ... ...# .... . .# .... .. .....
+  .... .... ... .... .... ... .##. .... . #. .... .. .....
+
+  n o p q r s t u v w x y z
+  .... .... .... .... ... .... ... .... ..... ..... ..... .... ....
+  .... .... .... .... ... .... .#. .... ..... ..... ..... .... ....
+  ###. .##. ###. .### #.# .### ### #..# #...# #...# #...# #..# ####
+  #..# #..# #..# #..# ##. #... .#. #..# #...# #...# .#.#. #..# ...#
+  #..# #..# #..# #..# #.. .##. .#. #..# .#.#. #.#.# ..#.. #..# .##.
+  #..# #..# #..# #..# #.. ...# .#. #..# .#.#. #.#.# .#.#. #..# #...
+  #..# .##. ###. .### #.. ###. ..# .### ..#.. .#.#. #...# .### ####
+  .... .... #... ...# ... .... ... .... ..... ..... ..... ...# ....
+  .... .... #... ...# ... .... ... .... ..... ..... ..... .##. ....
+
+  0 1 2 3 4 5 6 7 8 9
+  .##. ..#. .##. ###. ..#. #### .##. #### .##. .##.
+  #..# .##. #..# ...# .##. #... #... ...# #..# #..#
+  #..# ..#. ...# ...# #.#. ###. #... ...# #..# #..#
+  #..# ..#. ..#. .##. #.#. ...# ###. ..#. .##. .###
+  #..# ..#. .#.. ...# #### ...# #..# .#.. #..# ...#
+  #..# ..#. #... ...# ..#. #..# #..# .#.. #..# ...#
+  .##. .### #### ###. ..#. .##. .##. .#.. .##. .##.
+
+  . , ! ? ' “ ” $
+  . .. # .###. # .#..# .#..# ..#..
+  . .. # #...# # #..#. .#..# .####
+  . .. # ....# . #..#. #..#. #.#..
+  . .. # ...#. . ..... ..... .###.
+  . .. # ..#.. . ..... ..... ..#.#
+  . .. . ..... . ..... ..... ####.
+  # .# # ..#.. . ..... ..... ..#..
+  . #. . ..... . ..... ..... .....
+  """
+
+// Capitals are seven rows tall, and two more are for tails.
+const line_rows = 9
+
+// Each column of a character is a number, with a bit for each row.
+data Letter { character: Text, columns: List<Int> }
+
+const letters: List<Letter> = eye_chart.split_text("\n\n").list().flat_map(part => letters_in(part))
+
+fn letters_in(paragraph: Str) -> List<Letter> {
+  lines = paragraph.lines().map(line => line.words().list())
+  List.filled_by(lines[0].size, index => {
+    rows = lines[1..].map(line => line[index])
+    columns = List.filled_by(rows[0].size, x => as_bits(rows.size, y => rows[y][x] == '#'))
+    first_inked = columns.find_where(column => column != 0) else panic("a character has ink")
+    Letter { character: lines[0][index], columns: columns[first_inked..] }
+  })
+}
+
+fn as_bits(count: Size, is_set: fn(Int) -> Bool) -> Int {
+  List.filled_by(count, bit => Int(is_set(bit)) << bit).sum()
+}
+
+// Part of a picture. It stops short of `right` and `bottom`.
+pub data Area { left: Int, top: Int, right: Int, bottom: Int }
+
+// Returns each line of text in the area, with # for any marks that aren't a character.
+pub fn lines_in(grays: [u8], area: Area, is_ink: fn(u8) -> Bool) -> List<Text> {
+  var lines = List<Text>(), top = area.top
+  while top < area.bottom {
+    columns = List.filled_by(area.right - area.left, x => {
+      as_bits(min(line_rows, area.bottom - top), y => {
+        is_ink(grays[(top + y) * stage.width + area.left + x])
+      })
+    })
+
+    is_top_of_line = columns.any(column => column % 2 == 1)
+    if is_top_of_line { lines.push(spelled(columns + [0])) }
+    top += if is_top_of_line { line_rows } else { 1 }
+  }
+
+  lines
+}
+
+// Characters are one blank column apart, and words at least four.
+fn spelled(columns: [Int]) -> Text {
+  var text = "", x = 0
+  while columns[x..].find_where(column => column != 0) is some(blanks) {
+    x += blanks
+    if blanks >= 4 and not text.is_empty() { text.add(" ") }
+    fitting = letters.filter(
+      letter => columns[x..].first_items(letter.columns.size + 1) == letter.columns + [0]
+    )
+    letter = fitting.max_by(fit => fit.columns.size)
+    text.add(letter?.character else "#")
+    x += letter?.columns.size else 1
+  }
+
+  text
+}
+
+// The words on a title card, inside its border.
+pub fn card(grays: [u8]) -> Text {
+  lines_in(grays, Area { left: 12, top: 20, right: 117, bottom: 77 }, gray => gray > 128).join(" ")
+}
