@@ -44,13 +44,18 @@ fn saved_frames(path: Str) -> List<List<u8>> {
   }))
 }
 
-test "the saved cards read as the brief has it" with scenarios {
+test "the saved cards and bill read as the brief has it" with scenarios {
   with_tool(() => {
     expect run_command("order peas and carrots --seed 7 --scale 1").exit_code == 0
     speeches = saved_frames("dinner/cards.ppm").map(frame => reading.card(frame))
     expect speeches[0] == "“Peas and carrots, please.”"
     expect speeches[4] == "“Keys and parrots, very good.”"
     expect speeches[8] == "“They repeat on one, sir.”"
+
+    bill = saved_frames("dinner/bill.ppm")
+    expect reading.bill(bill[1]).title == "Peas and carrots"
+    expect reading.bill(bill[3]).title == "Keys and parrots"
+    expect reading.bill(bill[3]).items[0].amount == "{bill[2].count(gray => gray == 21)}"
   })
 }
 

@@ -90,22 +90,29 @@ fn as_bits(count: Size, is_set: fn(Int) -> Bool) -> Int {
 // Part of a picture. It stops short of `right` and `bottom`.
 pub data Area { left: Int, top: Int, right: Int, bottom: Int }
 
-// Returns each line of text in the area, with # for any marks that aren't a character.
+// Returns each line of text in the area, with # for any marks that aren't a character. A line is
+// found by its tall letters.
 pub fn lines_in(grays: [u8], area: Area, is_ink: fn(u8) -> Bool) -> List<Text> {
   var lines = List<Text>(), top = area.top
   while top < area.bottom {
-    columns = List.filled_by(area.right - area.left, x => {
-      as_bits(min(line_rows, area.bottom - top), y => {
-        is_ink(grays[(top + y) * stage.width + area.left + x])
-      })
-    })
-
+    columns = first_line(grays, Area { ..area, top }, is_ink)
     is_top_of_line = columns.any(column => column % 2 == 1)
-    if is_top_of_line { lines.push(spelled(columns + [0])) }
+    if is_top_of_line { lines.push(spelled(columns)) }
     top += if is_top_of_line { line_rows } else { 1 }
   }
 
   lines
+}
+
+// The columns of a line that starts at the top of the area, and then a blank one.
+fn first_line(grays: [u8], area: Area, is_ink: fn(u8) -> Bool) -> List<Int> {
+  columns = List.filled_by(area.right - area.left, x => {
+    as_bits(min(line_rows, area.bottom - area.top), y => {
+      is_ink(grays[(area.top + y) * stage.width + area.left + x])
+    })
+  })
+
+  columns + [0]
 }
 
 // Characters are one blank column apart, and words at least four.
@@ -129,3 +136,32 @@ fn spelled(columns: [Int]) -> Text {
 pub fn card(grays: [u8]) -> Text {
   lines_in(grays, Area { left: 12, top: 20, right: 117, bottom: 77 }, gray => gray > 128).join(" ")
 }
+
+// A line of a bill. `bar` is its bar's length in pixels, and `fill` is the gray in its middle.
+pub data Item { name: Text, amount: Text, bar: Int, fill: u8 }
+
+pub data Bill { title: Text, items: List<Item>, total: Text }
+
+pub fn bill(grays: [u8]) -> Bill {
+  items = List.filled_by(6, index => {
+    top = 21 + 9 * index
+    outline = grays[top * stage.width..][46..94]
+    bar = outline.count(is_print)
+    Item {
+      name: print_in(grays, Area { left: 12, top, right: 46, bottom: top + 9 }),
+      amount: print_in(grays, Area { left: 94, top, right: 117, bottom: top + 9 }),
+      bar,
+      fill: grays[(top + 3) * stage.width + 48 + bar / 2],
+    }
+  })
+
+  Bill {
+    title: print_in(grays, Area { left: 12, top: 7, right: 117, bottom: 16 }),
+    items,
+    total: print_in(grays, Area { left: 12, top: 79, right: 117, bottom: 88 }),
+  }
+}
+
+fn is_print(gray: u8) -> Bool { gray < 95 }
+
+fn print_in(grays: [u8], area: Area) -> Text { spelled(first_line(grays, area, is_print)) }

@@ -1,6 +1,5 @@
 import ./beat { Beat }
 import ./dishes/dishes
-import ./lettering
 import ./place_setting { on_plate }
 import ./reading
 import ./sketch { sketch }
@@ -60,33 +59,41 @@ test "the cards read as the order, the waiter's muddle and his last word, a row 
     == speeches.flat_map(speech => List.filled(4, speech))
 }
 
-// Whether the bill's column of amounts shows just this number, on the line that starts at `top`.
-fn shows_amount(chart: Frame, top: Int, amount: Int) -> Bool {
-  digits =
-    lettering.lettered("{amount}", :ink).at(F64(115 - lettering.width_of("{amount}")), F64(top))
-  var inked = List<Int>()
-  for y in top..top + 7 {
-    for x in 94..118 {
-      if chart.grays[y * stage.width + x] < 95 { inked.push(y * stage.width + x) }
-    }
-  }
-
-  inked == sketch(digits).map(dab => dab.cell)
+// Expects a chart to give the name of the picture beside it, and what a count of that gives.
+fn expect_honest_bill(picture: Frame, chart: Frame, title: Str, stage_of_meal: Str) {
+  printed = reading.bill(chart.grays)
+  counts = Shade.all.map(shade => picture.grays.count(gray => gray == shade.gray))
+  expect printed.title == title
+  expect printed.items.map(item => item.name) == Shade.all.map(shade => "{shade.name}")
+  expect printed.items.map(item => item.amount) == counts.map(count => "{count}")
+  expect printed.total == "Pixels {stage_of_meal} {picture.grays.count(gray => gray % 2 == 1)}"
+  expect_fair_bars(printed.items, counts)
 }
 
-test "each bill shows what a count of the picture beside it gives" {
+// The largest count's bar is 42 pixels from end to end, and the others are to scale.
+fn expect_fair_bars(items: [reading.Item], counts: [Int]) {
+  largest = counts.max() else panic("there are shades")
+  for index, item in items {
+    expect (item.bar == 0) == (counts[index] == 0)
+    if item.bar > 0 {
+      expect (F64(item.bar - 1) - F64(42 * counts[index]) / F64(largest)).abs() < 1
+    }
+
+    // A very short bar is all edge.
+    if item.bar > 2 {
+      expect Shade.all.min_by(shade => (Int(shade.gray) - item.fill).abs()) == Shade.all[index]
+    }
+  }
+}
+
+test "each bill names the picture beside it, and charts what a count of it gives" {
   dish = each(Dish.all)
   dinner = Dinner.new(u64(Int(dish)), dish)
   var rng = random.new(1)
   meal = kitchen.prepare(dish, dinner.plating, edit rng)
-  for pair in bill_sheet(dish, dinner.setting.scene(), meal, edit rng).frames.chunks(2) {
-    for shade in Shade.all {
-      counted = pair[0].grays.count(gray => gray == shade.gray)
-      expect shows_amount(pair[1], 21 + 9 * Int(shade), counted)
-    }
-
-    expect shows_amount(pair[1], 79, pair[0].grays.count(gray => gray % 2 == 1))
-  }
+  frames = bill_sheet(dish, dinner.setting.scene(), meal, edit rng).frames
+  expect_honest_bill(frames[0], frames[1], dish.ordered, "before")
+  expect_honest_bill(frames[2], frames[3], dish.said, "after")
 }
 
 // The frame with its scenery blanked out.
