@@ -25,9 +25,33 @@ pub type Frame { pub readonly grays: Grays }
 // How many of the frame's pixels have exactly this shade's gray.
 pub spec fn Frame.count(self, shade: Shade) -> Int { @grays.count(gray => gray == shade.gray) }
 
+// The frame has just this food, each pixel in its place.
+pub spec fn Frame.serves(self, food: Serving) -> Bool {
+  every cell in 0..stage.area {
+    if food.cells[cell] is some(shade) { @grays[cell] == shade.gray } else { @grays[cell] % 2 == 0 }
+  }
+}
+
+// Wherever there's no food, the frame has the scene's own pixel, but for seven specks of dust.
+pub spec fn Frame.is_set_in(self, scene: Scene) -> Bool {
+  range_list(0, stage.area).count(cell => {
+    @grays[cell] % 2 == 0 and not is_flicker(@grays[cell], scene, cell)
+  }) <= 7
+}
+
+// The lamp is at 94 to 102 percent, a scratch adds 18, and making a gray even may take 1.
+spec fn is_flicker(gray: Int, scene: Scene, cell: Int) -> Bool {
+  0 <= cell < stage.area and lit(scene, cell, 94) - 1 <= gray <= lit(scene, cell, 102) + 18
+}
+
+spec fn lit(scene: Scene, cell: stage.Cell, lamp_percent: Int) -> Int {
+  Int(scene.grays[cell]) * lamp_percent * vignette_percent(cell) / 10_000
+}
+
 // The lamp wavers and the film is scratched, but it never slips in the gate, so frames line up.
 pub fn shoot(scene: Scene, edit rng: Rng) -> Frame {
   claim every gray in result.grays { gray % 2 == 0 }
+  claim result.is_set_in(scene)
 
   lamp_percent = rng.between(94, 102)
   var grays = List.filled_by(stage.area, cell => {
@@ -35,7 +59,13 @@ pub fn shoot(scene: Scene, edit rng: Rng) -> Frame {
   })
 
   if rng.below(3) == 0 { scratch(edit grays, edit rng) }
-  for _ in 0..rng.between(2, 7) { grays[rng.below(stage.area)] += rng.between(-60, 70) }
+  for speck in 0..rng.between(2, 7) {
+    invariant range_list(0, stage.area)
+        .count(cell => not is_flicker(even_gray(grays[cell]), scene, cell))
+      <= speck
+
+    grays[rng.below(stage.area)] += rng.between(-60, 70)
+  }
 
   Frame { grays: grays.map(gray => even_gray(gray)) }
 }
@@ -44,6 +74,7 @@ pub fn shoot(scene: Scene, edit rng: Rng) -> Frame {
 // frame counts the food.
 pub fn shoot_food(scene: Scene, food: Serving, edit rng: Rng) -> Frame {
   claim every shade: Shade { result.count(shade) == food.count(shade) }
+  claim result.serves(food) and result.is_set_in(scene)
 
   scenery = shoot(scene, edit rng)
   var grays = List<u8>()
@@ -63,6 +94,8 @@ fn even_gray(gray: Int) -> u8 { u8(gray.clamp(0, 255) / 2 * 2) }
 
 // Darkens the corners in dithered steps.
 fn vignette_percent(cell: stage.Cell) -> Int {
+  claim 46 <= result <= 100
+
   (x, y) = (stage.column(cell), stage.row(cell))
   across = (2 * x + 1 - stage.width) * 100 / stage.width
   down = (2 * y + 1 - stage.height) * 100 / stage.height
@@ -71,9 +104,18 @@ fn vignette_percent(cell: stage.Cell) -> Int {
 }
 
 fn scratch(edit grays: [Int], edit rng: Rng) {
+  require grays.size == stage.area
+  claim every cell, gray in grays { (old grays)[cell] <= gray <= (old grays)[cell] + 18 }
+
   x = rng.below(stage.width)
   top = rng.below(stage.height / 2)
-  for y in top..rng.between(top + 20, stage.height) { grays[y * stage.width + x] += 18 }
+  for y in top..rng.between(top + 20, stage.height) {
+    invariant every cell, gray in grays {
+      (old grays)[cell] <= gray <= (old grays)[cell] + if cell < y * stage.width { 18 } else { 0 }
+    }
+
+    grays[y * stage.width + x] += 18
+  }
 }
 
 test "the film flickers, but the picture stays where it is" (seed: Int) {

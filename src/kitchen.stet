@@ -27,6 +27,7 @@ pub data Meal { ordered: Serving, said: Serving }
 
 pub fn prepare(dish: Dish, plating: Plating, edit rng: Rng) -> Meal {
   claim every shade: Shade { result.ordered.count(shade) == result.said.count(shade) }
+  claim result.said == as_said(dish, beat.first)
 
   said = as_said(dish, beat.first)
   var dabs = portion(dishes.as_ordered(dish), plating, said.size())

@@ -1,6 +1,6 @@
 // Shoots each part of a dinner as a sheet of frames.
 import random { Rng }
-import ./beat
+import ./beat { Beat }
 import ./bill { bill }
 import ./cards
 import ./cover { unveiling }
@@ -38,6 +38,23 @@ pub fn shoot(dinner: Dinner) -> Reels {
     }
   }
 
+  // The plate never moves: these close-ups are all of the one table.
+  claim every frame in result.transformation.frames { frame.is_set_in(dinner.setting.scene()) }
+  claim every frame in result.mischief.frames { frame.is_set_in(dinner.setting.scene()) }
+  claim result.bill.frames[0].is_set_in(dinner.setting.scene())
+  claim result.bill.frames[2].is_set_in(dinner.setting.scene())
+
+  // The result depends on the dish alone, and each loop has every beat, in order.
+  claim result.bill.frames[2].serves(kitchen.as_said(dinner.dish, beat.first))
+  claim result.mischief.frames.size == beat.length and result.walk.frames.size == beat.length
+  claim every step, frame in result.mischief.frames {
+    frame.serves(kitchen.as_said(dinner.dish, Beat { step }))
+  }
+
+  claim every step, frame in result.walk.frames {
+    frame.is_set_in(dinner.waiter.walking(Beat { step }))
+  }
+
   var rng = random.stream(dinner.seed, 1)
   table = dinner.setting.scene()
   meal = kitchen.prepare(dinner.dish, dinner.plating, edit rng)
@@ -65,6 +82,8 @@ fn transformation_sheet(table: Scene, meal: Meal, edit rng: Rng) -> Sheet {
     every shade: Shade { frame.count(shade) == meal.ordered.count(shade) }
   }
 
+  claim every frame in result.frames { frame.is_set_in(table) }
+
   Sheet {
     name: "transformation",
     columns: 8,
@@ -78,6 +97,8 @@ fn close_ups(table: Scene, servings: [Serving], edit rng: Rng) -> List<Frame> {
     every shade: Shade { frame.count(shade) == servings[index].count(shade) }
   }
 
+  claim every index, frame in result { frame.serves(servings[index]) and frame.is_set_in(table) }
+
   servings.map(food => film.shoot_food(table, food, edit rng))
 }
 
@@ -87,6 +108,9 @@ fn bill_sheet(dish: Dish, table: Scene, meal: Meal, edit rng: Rng) -> Sheet {
     result.frames[0].count(shade) == meal.ordered.count(shade)
       and result.frames[2].count(shade) == meal.said.count(shade)
   }
+
+  claim result.frames[0].is_set_in(table) and result.frames[2].is_set_in(table)
+  claim result.frames[2].serves(meal.said)
 
   frames = [
     film.shoot_food(table, meal.ordered, edit rng),
@@ -108,5 +132,8 @@ fn cards_sheet(dish: Dish, edit rng: Rng) -> Sheet {
 }
 
 fn sheet_of(name: Str, columns: Int, scenes: [Scene], edit rng: Rng) -> Sheet {
+  claim result.frames.size == scenes.size
+  claim every index, frame in result.frames { frame.is_set_in(scenes[index]) }
+
   Sheet { name, columns, frames: scenes.map(scene => film.shoot(scene, edit rng)) }
 }
