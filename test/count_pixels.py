@@ -1,58 +1,55 @@
 #!/usr/bin/env python3
 """Orders the whole menu from the built program, and counts the pixels in the files that it saves."""
-import os
-import subprocess
 from xml.etree import ElementTree
 
-WIDTH, HEIGHT = 128, 96
+from sheets import WIDTH, order, waiter
+
 FOOD_GRAYS = [21, 67, 111, 159, 205, 247]
-FRAME_COUNTS = {
-    "cards": 12, "walk": 16, "cover": 16, "transformation": 48,
-    "mischief": 16, "double-take": 32, "bill": 4,
-}
 WITHOUT_SCENERY = bytes(gray if gray in FOOD_GRAYS else 0 for gray in range(256))
 
-
-def waiter(*arguments):
-    return subprocess.check_output([os.environ["PROGRAM"], *arguments], encoding="utf-8")
-
-
-def food_in_frames(name, scale):
-    with open(f"dinner/{name}.ppm", "rb") as file:
-        magic, size, depth, pixels = file.read().split(b"\n", 3)
-    width, height = map(int, size.split())
-    assert (magic, depth, len(pixels)) == (b"P6", b"255", 3 * width * height)
-    assert pixels[0::3] == pixels[1::3] == pixels[2::3], "a pixel isn't gray"
-    across, down = WIDTH * scale, HEIGHT * scale
-    assert width % across == 0 and height % down == 0, "the frames don't fill the grid"
-    food = pixels[0::3].translate(WITHOUT_SCENERY)
-    return [
-        b"".join(food[y * width + left : y * width + left + across] for y in range(top, top + down))
-        for top in range(0, height, down)
-        for left in range(0, width, across)
-    ]
+# The lamp can change a gray by 21, and a scratch by 18 more. Only dust changes it further.
+MOST_FLICKER = 40
+MOST_SPECKS = 7
 
 
 def tally(frame):
     return [frame.count(gray) for gray in FOOD_GRAYS]
 
 
-def check_dinner(dish, seed, scale):
-    waiter("order", dish, "--seed", str(seed), "--scale", str(scale))
-    sheets = {name: food_in_frames(name, scale) for name in FRAME_COUNTS}
-    assert {name: len(frames) for name, frames in sheets.items()} == FRAME_COUNTS, dish
-    frames = sheets["transformation"]
+def check_food(dish, sheets, scale):
+    food = {name: [frame.translate(WITHOUT_SCENERY) for frame in sheets[name]] for name in sheets}
+    frames = food["transformation"]
     assert sum(tally(frames[0])) > 1500 * scale * scale, dish
     assert all(tally(frame) == tally(frames[0]) for frame in frames), dish
-    assert frames[0] == sheets["cover"][-1] == sheets["bill"][0], dish
-    assert frames[-1] == sheets["mischief"][0] == sheets["bill"][2], dish
-    ElementTree.parse("dinner/film.svg")
+    assert frames[0] == food["cover"][-1] == food["bill"][0], dish
+    assert frames[-1] == food["mischief"][0] == food["bill"][2], dish
+
+
+def scenery_changes(one, other):
+    return sum(abs(a - b) > MOST_FLICKER and a % 2 == b % 2 == 0 for a, b in zip(one, other))
+
+
+def check_plate_stays(dish, sheets):
+    first = sheets["transformation"][0]
+    close_ups = {**sheets, "cover": sheets["cover"][-1:], "bill": sheets["bill"][::2]}
+    for name in ["cover", "transformation", "mischief", "bill"]:
+        for frame in close_ups[name]:
+            assert scenery_changes(first, frame) <= 2 * MOST_SPECKS, f"{dish}: {name} has moved"
+
+    # For its last three frames, the cover is clear of the table.
+    table = slice(50 * WIDTH, None)
+    for frame in sheets["cover"][-3:]:
+        assert scenery_changes(first[table], frame[table]) <= 2 * MOST_SPECKS, dish
 
 
 dishes = [line.strip() for line in waiter("menu").splitlines() if line.startswith(" ")]
 assert len(dishes) == 24
 for seed, dish in enumerate(dishes):
-    check_dinner(dish, seed, scale=1)
+    sheets = order(dish, seed)
+    check_food(dish, sheets, scale=1)
+    check_plate_stays(dish, sheets)
+    ElementTree.parse("dinner/film.svg")
 
 # The largest seed, at the largest scale.
-check_dinner("peas and carrots", 2**64 - 1, scale=8)
+check_food("peas and carrots", order("peas and carrots", 2**64 - 1, scale=8), scale=8)
+ElementTree.parse("dinner/film.svg")
