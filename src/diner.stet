@@ -33,13 +33,17 @@ pub fn Diner.double_take(self, dish: Dish, setting: PlaceSetting) -> List<Scene>
   room = setting.wide_scene()
   List.filled_by(poses.size, step => {
     now = Beat { step }
-    plate = group([oval(0, 0, 31, 8, :pearl), oval(0, 0, 25, 5, :silver).flat()])
     room.plus(group([
       @figure(poses[step], now).at(34, 79),
-      group([plate, dishes.as_said(dish, now).scaled(0.56)]).at(94, 84),
+      plate_beside_him(dish, now),
       lettered(poses[step].thought, :pearl).at(66, 18),
     ]))
   })
+}
+
+fn plate_beside_him(dish: Dish, now: Beat) -> Drawing {
+  plate = group([oval(0, 0, 31, 8, :pearl), oval(0, 0, 25, 5, :silver).flat()])
+  group([plate, dishes.as_said(dish, now).scaled(0.56)]).at(94, 84)
 }
 
 // The origin is where he meets the table.

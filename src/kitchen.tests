@@ -18,6 +18,7 @@ test "every plating of every dish is in the frame, with room to tremble and few 
   dish = each(Dish.all)
   budget = as_said(dish, beat.first).size()
   food = dishes.as_ordered(dish)
+  var rng = random.new(1)
   for garnish in Garnish.all {
     for pile in Pile.all {
       for (is_mirrored, is_garnish_left) in [
@@ -30,6 +31,9 @@ test "every plating of every dish is in the frame, with room to tremble and few 
         expect 0 <= budget - helping.size <= budget / 25
         expect helping.all(dab => 4 < stage.column(dab.cell) < 124 and 2 < stage.row(dab.cell) < 92)
         expect trembling(helping.map(dab => dab.cell)).size == 8
+
+        // `prepare` would panic if the plate had too little room left for them.
+        expect crumbs(helping, budget - helping.size, edit rng).size == budget - helping.size
       }
     }
   }
