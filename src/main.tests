@@ -97,12 +97,44 @@ test "with no seed, a new one is drawn, and it orders that dinner again" with sc
 
 test "a bad order is refused, and nothing is saved" with scenarios {
   with_tool(() => {
-    for arguments in ["order gruel", "order --scale 0", "order --scale 9", "order --seed=-1"] {
+    for arguments in [
+      "order gruel",
+      "order keys and parrots",
+      "order --scale 0",
+      "order --scale 9",
+      "order --seed=-1",
+      "order --seed 18446744073709551616",
+    ] {
       expect run_command(arguments).exit_code == 2
     }
 
     expect run_command("order gruel").stderr.contains("not on the menu")
-    expect scenarios.read_file_bytes("dinner/mischief.ppm") is none
+    expect saved_names() == []
+  })
+}
+
+fn saved_names() -> List<Str> {
+  file_names.filter(name => scenarios.read_file_bytes("dinner/{name}") is not none)
+}
+
+test "an order replaces an earlier one's files, and leaves others alone" with scenarios {
+  with_tool(() => {
+    expect run_command("order --seed 1").exit_code == 0
+    expect saved("dinner/bill.ppm").starts_with("P6\n512 384\n255\n")  // The usual scale is 2.
+    scenarios.write_file("dinner/tip.txt", "a shilling")
+    expect run_command("order --seed 2 --scale 1").exit_code == 0
+    expect run_command("order --seed 2 --scale 1 --out fresh").exit_code == 0
+    expect files_that_differ("dinner", "fresh") == []
+    expect scenarios.read_file("dinner/tip.txt") == "a shilling"
+  })
+}
+
+test "a file that can't be saved is reported, and the sheets before it stay" with scenarios {
+  with_tool(() => {
+    scenarios.write_file("dinner/cover.ppm/inside", "This makes cover.ppm a folder.")
+    refused = run_command("order --seed 1 --scale 1")
+    expect refused.exit_code == 1 and refused.stderr.contains("cover.ppm")
+    expect saved_names() == ["cards.ppm", "walk.ppm"]
   })
 }
 

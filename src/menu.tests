@@ -64,6 +64,12 @@ test "every dish is listed, and can be ordered by that name" {
   dish = each(Dish.all)
   expect listing().lines().has("  {dish.ordered}")
   expect find(dish.ordered) == dish
+  expect find(dish.ordered.upper_ascii().replace(" ", "-")) == dish
+}
+
+test "the menu doesn't give away what a dish becomes" {
+  dish = each(Dish.all)
+  expect not listing().lower_ascii().contains(dish.said.lower_ascii())
 }
 
 expect find("PEAS-and  carrots ") == :peas_and_carrots
