@@ -9,20 +9,66 @@ pub data Sheet { name: Text, columns: Int, frames: List<Frame> }
 // The side of the square that each pixel becomes. At 8, the largest sheet is 113 MB.
 pub type Scale = Int where 1 <= it <= 8
 
-pub fn Sheet.ppm(self, scale: Scale) -> List<u8> {
-  width = @columns * stage.width * scale
-  height = @frames.size / @columns * stage.height * scale
-  var picture = copy "P6\n{width} {height}\n255\n".bytes
-  for strip in @frames.chunks(@columns) {
-    for y in 0..stage.height {
-      var line = List<u8>()
-      for frame in strip {
-        for gray in frame.grays[y * stage.width..][..stage.width] { line.grow_by(3 * scale, gray) }
-      }
+// The gray at a point of the sheet, before it's enlarged.
+spec fn Sheet.gray_at(self, x: Int, y: Int) -> u8 {
+  frame = @frames.get(y / 96 * @columns + x / 128) else return 0
+  frame.grays.get(y % 96 * 128 + x % 128) else 0
+}
 
-      for _ in 0..scale { picture.extend(line) }
+// A row of the sheet, with each gray as `scale` pixels of three bytes.
+spec fn Sheet.enlarged_row(self, y: Int, scale: Scale) -> [u8] {
+  range_list(0, @columns * 128 * 3 * scale).map(byte => @gray_at(byte / (3 * scale), y))
+}
+
+// The first `count` lines of the picture, in which each row comes `scale` times.
+spec fn Sheet.first_lines(self, count: Int, scale: Scale) -> [u8] {
+  range_list(0, count).flat_map(line => @enlarged_row(line / scale, scale))
+}
+
+pub fn Sheet.ppm(self, scale: Scale) -> List<u8> {
+  // After the header, the file is the frames' own pixels, on a grid with no gaps.
+  claim result == @header(scale).bytes + @first_lines(@frames.size / @columns * 96 * scale, scale)
+
+  var picture = copy @header(scale).bytes
+  for y in 0..@frames.size / @columns * stage.height {
+    invariant picture == @header(scale).bytes + @first_lines(y * scale, scale)
+
+    line = @line(y, scale)
+    for copies in 0..scale {
+      invariant picture == @header(scale).bytes + @first_lines(y * scale + copies, scale)
+
+      prove (y * scale + copies) / scale == y
+      picture.extend(line)
     }
   }
 
   picture
+}
+
+fn Sheet.header(self, scale: Scale) -> Text {
+  "P6\n{@columns * stage.width * scale} {@frames.size / @columns * stage.height * scale}\n255\n"
+}
+
+fn Sheet.line(self, y: Size, scale: Scale) -> List<u8> {
+  claim result == @enlarged_row(y, scale)
+
+  var line = List<u8>()
+  for column, frame in @frames[y / stage.height * @columns..][..@columns] {
+    invariant line.size == column * 128 * 3 * scale
+    invariant every byte, held in line { held == @gray_at(byte / (3 * scale), y) }
+
+    for x, gray in frame.grays[y % stage.height * stage.width..][..stage.width] {
+      invariant line.size == (column * 128 + x) * 3 * scale
+      invariant every byte, held in line { held == @gray_at(byte / (3 * scale), y) }
+
+      prove gray == @gray_at(column * 128 + x, y)
+      prove every byte in line.size..line.size + 3 * scale {
+        byte / (3 * scale) == column * 128 + x
+      }
+
+      line.grow_by(3 * scale, gray)
+    }
+  }
+
+  line
 }
