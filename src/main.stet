@@ -26,6 +26,12 @@ Order is cli.Cli {
 }
 
 fn take_order(words: [Text], order: Order) -> u8 uses files, Console, Log, Random {
+  // The dinner that's served is decided by the words and the seed alone.
+  claim before serve(dinner, _, scale) {
+    dinner == Dinner.new(order.seed else dinner.seed, menu.find(words.join(" ")))
+      and scale == order.scale
+  }
+
   // Chance is only for choosing a seed, when the order has none.
   claim if order.seed is not none { draw_seed never called }
   claim never uses Random except [draw_seed]
@@ -45,6 +51,17 @@ fn draw_seed() -> u64 { u64(Random.below(1_000_000)) }
 
 // It may not use Random or Clock, so the same dinner always gives the same files.
 fn serve(dinner: Dinner, folder: Path, scale: Scale) uses files, Console {
+  // It saves nothing but this dinner's sheets and its film.
+  claim before io.save(_, saved, _) {
+    any reels.shoot(filmed) returned footage {
+      filmed == dinner
+        and (footage.sheets().any(sheet => saved == sheet.ppm(scale))
+          or saved == projector.svg(footage).bytes)
+    }
+  }
+
+  claim never uses files except [io.make_folders, io.save]
+
   io.make_folders(folder)
   Console.print("{cards.diners_order(dinner.dish).join(" ")} (seed {dinner.seed})")
   Console.print(cards.waiters_reply(dinner.dish).join(" "))
