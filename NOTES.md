@@ -6,17 +6,19 @@
 
 ## Rules that must always hold
 1. **The kitchen wastes nothing.** Every frame of a transformation shows exactly as many food pixels in each gray as the dish that was ordered, however the film flickers.
-2. **The bill is honest.** Its numbers are what I get by counting the pixels of the two dishes beside it.
-3. **Every swap works aloud.** The waiter trades the opening sounds of two words, and changes no other sound.
+2. **The bill is honest.** Its numbers are what I get by counting the pixels of the two dishes beside it. Each chart has its own dish's name, and its bars are to scale.
+3. **Every swap works aloud.** The waiter trades the opening sounds of two words, and changes no other sound. The diner's card has the order, and the waiter's has the swap.
 4. **I can tell what both dishes are,** at sprite size, and neither is cut off by the frame.
 5. **Frames line up.** They're all one size, on a grid with no gaps, and the plate never moves. The transformation starts on the dish that was uncovered, and ends on the first frame of the loop.
 6. **Loops close.** The frame that would follow a loop's last is its first.
 7. **The same order and seed always give the same dinner.**
+8. **film.svg plays the whole dinner,** with the very frames that are on the sheets.
 
 ## Other rules
 - A dish's name may be typed in any case, with spaces or hyphens. The menu doesn't give away what it becomes.
 - Naming a dish changes nothing else that the seed decides.
 - A seed is a whole number from 0 to 2^64 - 1.
 - Plating varies only the dish as it's ordered. A dish's result, and so its bill, is the same for every seed.
+- The film runs: the order, the reply, the walk twice, the cover, a pause on the dish, the transformation, the mischief three times, the double take, the last word and the two charts.
 - An order replaces the files of an earlier one in the same folder, and leaves other files alone.
 - A bad command line or an unknown dish exits with 2, and saves nothing. A file that can't be saved exits with 1, and the sheets before it stay.

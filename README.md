@@ -33,17 +33,33 @@ In the close-ups of the plate, the food is in the grays 21, 67, 111, 159, 205 an
 
 The result is drawn first. The dish that was ordered is then resized until it covers the same number of pixels, give or take some crumbs, and it takes the result's shades, darkest to darkest (src/kitchen.stet). From there on, pixels are only ever moved (src/serving.stet).
 
-To add a dish, give it a row in src/menu.stet, its sounds in src/menu.tests, and two drawings of about 2,000 to 2,800 pixels in src/dishes/.
+To add a dish, give it a row in src/menu.stet, its sounds in src/menu.tests, and two drawings of about 2,000 to 2,800 pixels in src/dishes/. Look at them, and put their fingerprints in src/approved.tests. Do the same when you redraw one.
 
 ## What's proved and what's tested
 
-**Proved,** for every dish and seed: each of the transformation's 48 frames has exactly as many pixels in each of the six food grays as the two dishes pictured on the bill. Those pixels are all food, however the film flickers. The proof is about the frames before they're written to a file, and doesn't rule out a panic.
+**Proved,** for every dish and seed:
+- **The kitchen wastes nothing.** Each of the transformation's 48 frames has exactly as many pixels in each of the six food grays as the two dishes pictured on the bill. Those pixels are all food, however the film flickers.
+- **The plate never moves** in the transformation, the mischief or the bill's two pictures. Wherever there's no food, each of those frames has the pixels of one and the same table, as far as the flicker allows and but for seven specks of dust. The cover's sheet is only tested.
+- **The walk and the mischief have all 16 beats of their loops, in order.** The food in the mischief and in the bill's second picture depends on the dish alone. That the last beat leads back to the first is only tested.
+- **A PPM holds its frames' own pixels,** enlarged, on a grid with no gaps. Its header is only tested.
+- **The same order and seed give the same dinner.** Chance is used only to draw a seed when you give none, and the clock isn't used at all. Nothing is saved but that dinner's sheets and film. That they're all saved, each under its own name, is only tested.
 
-**Only tested,** on every dish and every degree of dignity:
-- The saved PPM files have those same counts, and the numbers on the bill match them.
-- The transformation starts on the uncovered dish, and ends on the loop's first frame.
-- The walk and the mischief come back to their first frames without a jump.
-- Every plating, and every frame of mischief, fits in the frame.
+No proof rules out a panic, or says what a drawing looks like.
+
+**Checked at run time,** with a panic if it fails: a rearranged dish has a place for each of its pixels, the tremble and the march stay inside the frame, and a sheet's frames fill its rows.
+
+**Only tested,** on every dish:
+- The saved PPM files have those same counts, and the plate stays put in them. That's on one seed for each dish.
+- The bill's titles, shades and numbers read as they should, and its bars are to scale and in the right grays. The cards read as the order, the waiter's muddle and his last word. The tests read them from the pixels, with an eye chart that's kept apart from the font.
+- The transformation starts on the uncovered dish, and ends on the loop's first frame. That's on two seeds for each dish.
+- The mischief comes back to its first frame without a jump. So does the walk, at every degree of dignity.
+- Every plating fits in the frame, and so does every frame of mischief, in close-up and beside the diner.
 - The waiter swaps two opening sounds and changes nothing else, going by pronunciations that were written by hand.
 
-That a seed always gives the same dinner is tested on one seed. That the dishes are recognizable was judged by eye.
+**Only tested,** on a few dinners:
+- film.svg shows the sheets' frames pixel for pixel, in the right order and for the right time. A script plays it, and not a browser.
+- A repeated order gives the same eight files, and so does the seed that's printed when you give none.
+
+**Judged by eye:** that the dishes and the people are recognizable. src/approved.tests has fingerprints of every dish on one plating, of every loop of mischief and of five whole dinners, so a test fails if one of their pixels changes.
+
+The scripts in test/ need python3.
