@@ -31,8 +31,6 @@ pub fn Sheet.ppm(self, scale: Scale) -> List<u8> {
 
   var picture = copy @header(scale).bytes
   for y in 0..@frames.size / @columns * stage.height {
-    invariant picture == @header(scale).bytes + @first_lines(y * scale, scale)
-
     line = @line(y, scale)
     for copies in 0..scale {
       invariant picture == @header(scale).bytes + @first_lines(y * scale + copies, scale)
@@ -54,14 +52,11 @@ fn Sheet.line(self, y: Size, scale: Scale) -> List<u8> {
 
   var line = List<u8>()
   for column, frame in @frames[y / stage.height * @columns..][..@columns] {
-    invariant line.size == column * 128 * 3 * scale
     invariant every byte, held in line { held == @gray_at(byte / (3 * scale), y) }
 
     for x, gray in frame.grays[y % stage.height * stage.width..][..stage.width] {
       invariant line.size == (column * 128 + x) * 3 * scale
-      invariant every byte, held in line { held == @gray_at(byte / (3 * scale), y) }
 
-      prove gray == @gray_at(column * 128 + x, y)
       prove every byte in line.size..line.size + 3 * scale {
         byte / (3 * scale) == column * 128 + x
       }
