@@ -35,9 +35,11 @@ pub spec fn Frame.serves(self, food: Serving) -> Bool {
 // Wherever there's no food, the frame has the scene's own pixel, but for seven specks of dust.
 pub spec fn Frame.is_set_in(self, scene: Scene) -> Bool {
   range_list(0, stage.area).count(cell => {
-    @grays[cell] % 2 == 0 and not is_flicker(@grays[cell], scene, cell)
+    not is_food(@grays[cell]) and not is_flicker(@grays[cell], scene, cell)
   }) <= 7
 }
+
+spec fn is_food(gray: u8) -> Bool { Shade.all.any(shade => shade.gray == gray) }
 
 // The lamp is at 94 to 102 percent, a scratch adds 18, and making a gray even may take 1.
 spec fn is_flicker(gray: Int, scene: Scene, cell: Int) -> Bool {

@@ -25,16 +25,14 @@ Order is cli.Cli {
   seed as "-s --seed N", out as "-o --out FOLDER", scale as "--scale N"
 }
 
-fn take_order(words: [Text], order: Order) -> u8 uses files, Console, Log, Random {
+fn take_order(words: [Text], order: Order) -> u8 {
   // The dinner that's served is decided by the words and the seed alone.
   claim before serve(dinner, _, scale) {
     dinner == Dinner.new(order.seed else dinner.seed, menu.find(words.join(" ")))
       and scale == order.scale
   }
 
-  // Chance is only for choosing a seed, when the order has none.
   claim if order.seed is not none { draw_seed never called }
-  claim never uses Random except [draw_seed]
 
   dish = menu.find(words.join(" "))
   if dish is none and not words.is_empty() {
@@ -76,6 +74,11 @@ fn serve(dinner: Dinner, folder: Path, scale: Scale) uses files, Console {
 }
 
 fn main() -> u8 {
+  // Only the seed differs from one run to the next.
+  claim never uses Clock
+  claim never uses Random except [draw_seed]
+  claim never uses draw_seed except [take_order]
+
   command = cli.read<Command>("waiter") catch e { return cli.report(e) }
   match command {
     :menu => {
