@@ -81,6 +81,7 @@ pub fn shoot_food(scene: Scene, food: Serving, edit rng: Rng) -> Frame {
   scenery = shoot(scene, edit rng)
   var grays = List<u8>()
   for cell, held in food.cells {
+    // The scenery is even, so it adds nothing to a shade's count.
     invariant every shade: Shade {
       grays.count(gray => gray == shade.gray) == food.cells[..cell].count(other => other == shade)
     }
