@@ -58,6 +58,7 @@ fn serve(dinner: Dinner, folder: Path, scale: Scale) uses files, Console {
     }
   }
 
+  claim before io.save(_, _, _) { Console.print never called }
   claim never uses files except [io.make_folders, io.save]
 
   io.make_folders(folder)
@@ -78,6 +79,9 @@ fn main() -> u8 {
   claim never uses Clock
   claim never uses Random except [draw_seed]
   claim never uses draw_seed except [take_order]
+
+  // A print ends the program if its reader has gone, so one mustn't come before a save.
+  claim before io.save(_, _, _) { Console.print never called }
 
   command = cli.read<Command>("waiter") catch e { return cli.report(e) }
   match command {
