@@ -6,7 +6,7 @@ import ./dinner { Dinner }
 import ./menu
 import ./projector
 import ./reels
-import ./sheet { Scale }
+import ./sheet { Scale, Sheet }
 
 // Makes sprite sheets of a silent-film waiter who muddles your order.
 type Command =
@@ -62,15 +62,23 @@ fn serve(dinner: Dinner, folder: Path, scale: Scale) uses files, Console {
   claim never uses files except [io.make_folders, io.save]
 
   io.make_folders(folder)
-  Console.print("{cards.diners_order(dinner.dish).join(" ")} (seed {dinner.seed})")
-  Console.print(cards.waiters_reply(dinner.dish).join(" "))
   footage = reels.shoot(dinner)
-  for sheet in footage.sheets() {
+  sheets = footage.sheets()
+  for sheet in sheets {
     io.save("{folder}/{sheet.name}.ppm", sheet.ppm(scale), durable: false)
-    Console.print("  {sheet.name}.ppm: {sheet.frames.size} frames, {sheet.columns} to a row")
   }
 
   io.save("{folder}/film.svg", projector.svg(footage), durable: false)
+  announce(dinner, sheets)
+}
+
+fn announce(dinner: Dinner, sheets: [Sheet]) {
+  Console.print("{cards.diners_order(dinner.dish).join(" ")} (seed {dinner.seed})")
+  Console.print(cards.waiters_reply(dinner.dish).join(" "))
+  for sheet in sheets {
+    Console.print("  {sheet.name}.ppm: {sheet.frames.size} frames, {sheet.columns} to a row")
+  }
+
   Console.print("  film.svg: all of it, to play in a browser")
 }
 
