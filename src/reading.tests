@@ -65,13 +65,35 @@ const eye_chart = """
   . #. . ..... . ..... ..... .....
   """
 
+// The smallest capitals that can be read, for words in a small picture.
+const small_eye_chart = """
+  A B C D E F G H I J K L M
+  .#. ##. .## ##. ### ### .### #.# ### ..# #.# #.. #...#
+  #.# #.# #.. #.# #.. #.. #... #.# .#. ..# #.# #.. ##.##
+  ### ##. #.. #.# ##. ##. #.## ### .#. ..# ##. #.. #.#.#
+  #.# #.# #.. #.# #.. #.. #..# #.# .#. #.# #.# #.. #...#
+  #.# ##. .## ##. ### #.. .##. #.# ### .#. #.# ### #...#
+
+  N O P Q R S T U V W X Y Z ! ?
+  #..# .#. ##. .#. ##. .## ### #.# #.# #...# #.# #.# ### # ##.
+  ##.# #.# #.# #.# #.# #.. .#. #.# #.# #...# #.# #.# ..# # ..#
+  #.## #.# ##. #.# ##. .#. .#. #.# #.# #.#.# .#. .#. .#. # .#.
+  #..# #.# #.. ##. #.# ..# .#. #.# .#. ##.## #.# .#. #.. . ...
+  #..# .#. #.. .## #.# ##. .#. ### .#. #...# #.# .#. ### # .#.
+  """
+
 // Capitals are seven rows tall, and two more are for tails.
 const line_rows = 9
 
 // Each column of a character is a number, with a bit for each row.
 data Letter { character: Text, columns: List<Int> }
 
-const letters: List<Letter> = eye_chart.split_text("\n\n").list().flat_map(part => letters_in(part))
+const letters: List<Letter> = letters_on(eye_chart)
+const small_letters: List<Letter> = letters_on(small_eye_chart)
+
+fn letters_on(chart: Str) -> List<Letter> {
+  chart.split_text("\n\n").list().flat_map(paragraph => letters_in(paragraph))
+}
 
 fn letters_in(paragraph: Str) -> List<Letter> {
   lines = paragraph.lines().map(line => line.words().list())
@@ -130,6 +152,29 @@ fn spelled(columns: [Int]) -> Text {
   }
 
   text
+}
+
+// How often a word can be read in the picture, in capitals of either size. It has to be all in the
+// `ink` gray, with no more of that between its letters or beside them.
+pub fn times_shown(grays: [u8], word: Str, ink: u8) -> Int {
+  times_spelled(grays, word, ink, letters, rows: 7)
+    + times_spelled(grays, word, ink, small_letters, rows: 5)
+}
+
+fn times_spelled(grays: [u8], word: Str, ink: u8, alphabet: [Letter], rows: Int) -> Int {
+  var wanted: List<Int> = [0]
+  for character in word.chars {
+    letter = alphabet.first_where(known => known.character == "{character}") else return 0
+    wanted.append(letter.columns.map(column => column % (1 << rows)) + [0])
+  }
+
+  List
+    .filled_by(stage.height - rows + 1, top => {
+      area = Area { left: 0, top, right: stage.width, bottom: top + rows }
+      columns = first_line(grays, area, gray => gray == ink)
+      List.filled_by(stage.width, x => Int(columns[x..].first_items(wanted.size) == wanted)).sum()
+    })
+    .sum()
 }
 
 // The words on a title card, inside its border.
