@@ -9,3 +9,23 @@ test "every character in the font reads as itself" {
     expect reading.lines_in(page.grays, area, gray => gray > 0) == [text]
   }
 }
+
+type Percent = Int where 10 <= it <= 300
+
+test "a word can be read whatever is done to the drawing that it's in" (
+  size: Percent,
+  height: Percent,
+  degrees: i16,
+  is_mirrored: Bool,
+) {
+  for character in "ABCDEFGHIJKLMNOPQRSTUVWXYZ!?".chars {
+    word = "H{character}H"
+    art = centered(word, :pearl)
+      .scaled(F64(size) / 100)
+      .stretched(if is_mirrored { -1 } else { 1 }, F64(height) / 100)
+      .turned(F64(degrees))
+
+    page = Scene.painted((_, _) => 0).plus(art.at(64, 48))
+    expect reading.times_shown(page.grays, word, Shade.pearl.gray) == 1
+  }
+}
