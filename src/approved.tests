@@ -29,7 +29,7 @@ table approved_food(dish: Dish) -> (Str, Str) {
   :chips_and_sherry => ("b3bbd5f0", "e355c856")
   :hot_dog          => ("1593bfb2", "1159aaa9")
   :wings_and_kale   => ("55ec6e97", "55b88464")
-  :quail_and_snacks => ("045342d7", "69183baf")
+  :quail_and_snacks => ("92065c95", "147adfc1")
   :pork_and_figs    => ("68531737", "7ca0967c")
   :roast_goat       => ("a0fb042e", "856f2ee1")
   :rack_of_lamb     => ("38005a3b", "7647ef2f")

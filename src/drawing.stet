@@ -12,17 +12,23 @@ pub type Finish =
   | flat      // One shade, with no line.
 
 // A filled shape, or a stroke along its points if it has a width.
-pub data Mark { points: List<Point>, width: F64?, shade: Shade, finish: Finish }
+pub data Shape { points: List<Point>, width: F64?, shade: Shade, finish: Finish }
+
+// Words go where their drawing takes them, but their letters are never warped. `scale` is how much
+// the drawing has been resized, which decides the font.
+pub data Caption { text: Text, middle: Point, shade: Shade, scale: F64 = 1 }
+
+pub type Mark = shape(Shape) | caption(Caption)
 
 // Later marks cover earlier ones.
 pub data Drawing { marks: List<Mark> = [] }
 
 fn filled(take points: List<Point>, shade: Shade) -> Drawing {
-  Drawing { marks: [Mark { points, width: none, shade, finish: :outlined }] }
+  Drawing { marks: [:shape(Shape { points, width: none, shade, finish: :outlined })] }
 }
 
 fn stroked(take points: List<Point>, width: F64, shade: Shade) -> Drawing {
-  Drawing { marks: [Mark { points, width, shade, finish: :outlined }] }
+  Drawing { marks: [:shape(Shape { points, width, shade, finish: :outlined })] }
 }
 
 fn parse_path(path: Str) -> List<Point> {
@@ -64,13 +70,15 @@ pub fn polygon(path: Str, shade: Shade) -> Drawing { filled(parse_path(path), sh
 // A rounded shape whose edge passes through the points.
 pub fn blob(path: Str, shade: Shade) -> Drawing { filled(smoothed(parse_path(path), true), shade) }
 
-pub fn oval(x: F64, y: F64, across: F64, down: F64, shade: Shade) -> Drawing {
-  points = List.filled_by(32, i => {
+fn ellipse(x: F64, y: F64, across: F64, down: F64) -> List<Point> {
+  List.filled_by(32, i => {
     angle = tau * F64(i) / 32
     Point { x: x + across * angle.cos(), y: y + down * angle.sin() }
   })
+}
 
-  filled(points, shade)
+pub fn oval(x: F64, y: F64, across: F64, down: F64, shade: Shade) -> Drawing {
+  filled(ellipse(x, y, across, down), shade)
 }
 
 pub fn disc(x: F64, y: F64, radius: F64, shade: Shade) -> Drawing {
@@ -99,7 +107,7 @@ pub fn curve(path: Str, shade: Shade = :ink) -> Drawing { hose(path, 1, shade).f
 pub fn dots(path: Str, shade: Shade = :ink) -> Drawing { stamped(line("0,0", shade), path) }
 
 pub fn ring(radius: F64, width: F64, shade: Shade) -> Drawing {
-  var points = copy disc(0, 0, radius, shade).marks[0].points
+  var points = ellipse(0, 0, radius, radius)
   points.push(points[0])
   stroked(points, width, shade)
 }
@@ -119,16 +127,26 @@ pub fn Drawing.only_if(self, is_shown: Bool) -> Drawing {
   if is_shown { self } else { Drawing {} }
 }
 
-pub fn Drawing.flat(self) -> Drawing {
-  Drawing { marks: @marks.map(mark => Mark { ..mark, finish: :flat }) }
-}
+pub fn Drawing.flat(self) -> Drawing { @finished(:flat) }
 
-pub fn Drawing.joined(self) -> Drawing {
-  Drawing { marks: @marks.map(mark => Mark { ..mark, finish: :joined }) }
+pub fn Drawing.joined(self) -> Drawing { @finished(:joined) }
+
+fn Drawing.finished(self, finish: Finish) -> Drawing {
+  marks = @marks.map(mark => match mark {
+    :shape(shape) => Mark.shape(Shape { ..shape, finish })
+    :caption(_) => mark
+  })
+
+  Drawing { marks }
 }
 
 fn Drawing.warped(self, warp: fn(Point) -> Point) -> Drawing {
-  Drawing { marks: @marks.map(mark => Mark { ..mark, points: mark.points.map(warp) }) }
+  marks = @marks.map(mark => match mark {
+    :shape(shape) => Mark.shape(Shape { ..shape, points: shape.points.map(warp) })
+    :caption(caption) => Mark.caption(Caption { ..caption, middle: warp(caption.middle) })
+  })
+
+  Drawing { marks }
 }
 
 // Moves by whole pixels, so that a moving sprite keeps its exact shape.
@@ -156,7 +174,10 @@ pub fn Drawing.with_mirror_image(self) -> Drawing { group([self, @mirrored()]) }
 pub fn Drawing.scaled(self, factor: F64) -> Drawing {
   var resized = @stretched(factor, factor)
   for edit mark in resized.marks {
-    if mark.width is some(width) and width > 1 { mark.width = width * factor }
+    match edit mark {
+      :shape(shape) => if shape.width is some(width) and width > 1 { shape.width = width * factor }
+      :caption(caption) => caption.scale *= factor
+    }
   }
 
   resized

@@ -1,5 +1,6 @@
 // Turns a drawing into pixels, and adds the outlines and the shading.
-import ./drawing { Drawing, Mark, Point }
+import ./drawing { Caption, Drawing, Point, Shape }
+import ./lettering
 import ./shade { Shade }
 import ./stage { Cell }
 
@@ -9,18 +10,31 @@ pub data Dab { cell: Cell, shade: Shade, light: Int }
 // Returns the pixels that the drawing covers on the stage, in order of their cells.
 pub fn sketch(art: Drawing) -> List<Dab> {
   var canvas = List<Dab?>.filled(stage.area, none)
-  for mark in art.marks { paint(edit canvas, mark) }
+  for mark in art.marks {
+    match mark {
+      :shape(shape) => paint(edit canvas, shape)
+      :caption(caption) => write(edit canvas, caption)
+    }
+  }
+
   canvas.filter_map(dab => dab)
 }
 
-fn paint(edit canvas: [Dab?], mark: Mark) {
-  mask = Mask.of(mark)
+fn write(edit canvas: [Dab?], caption: Caption) {
+  for (x, y) in lettering.pixels(caption) {
+    cell = stage.cell_at(pixel(caption.middle.x) + x, pixel(caption.middle.y) + y) else continue
+    canvas[cell] = Dab { cell, shade: caption.shade, light: 0 }
+  }
+}
+
+fn paint(edit canvas: [Dab?], shape: Shape) {
+  mask = Mask.of(shape)
   for y in mask.top..=mask.bottom {
     for x in mask.left..=mask.right {
       cell = stage.cell_at(x, y) else continue
-      is_inked = mark.finish == :outlined or (mark.finish == :joined and canvas[cell] is none)
+      is_inked = shape.finish == :outlined or (shape.finish == :joined and canvas[cell] is none)
       if mask.has(x, y) {
-        canvas[cell] = Dab { cell, shade: mask.shading(mark, x, y), light: mask.light(x, y) }
+        canvas[cell] = Dab { cell, shade: mask.shading(shape, x, y), light: mask.light(x, y) }
       } else if is_inked and mask.touches(x, y) {
         canvas[cell] = Dab { cell, shade: :ink, light: mask.light(x, y) }
       }
@@ -28,7 +42,7 @@ fn paint(edit canvas: [Dab?], mark: Mark) {
   }
 }
 
-// The pixels that one mark covers, in a box that leaves room for its outline.
+// The pixels that one shape covers, in a box that leaves room for its outline.
 type Mask { left: Int, top: Int, right: Int, bottom: Int, covered: List<Bool> }
 
 // Rounding error mustn't decide which way a half goes, or a full turn could move a pixel.
@@ -36,18 +50,23 @@ fn pixel(position: F64) -> Int {
   (position + 0.5001).floor().to_int() else panic("drawings have finite coordinates")
 }
 
-fn Mask.of(mark: Mark) -> Mask {
-  margin = pixel((mark.width else 0) / 2) + 1
-  (left, right) = span(mark.points.map(point => pixel(point.x)), margin)
-  (top, bottom) = span(mark.points.map(point => pixel(point.y)), margin)
+fn Mask.of(shape: Shape) -> Mask {
+  margin = pixel((shape.width else 0) / 2) + 1
+  (left, right) = span(shape.points.map(point => pixel(point.x)), margin)
+  (top, bottom) = span(shape.points.map(point => pixel(point.y)), margin)
   covered = List.filled((right - left + 1) * (bottom - top + 1), false)
   var mask = Mask { left, top, right, bottom, covered }
-  if mark.width is some(width) { mask.stroke(mark.points, width) } else { mask.fill(mark.points) }
+  if shape.width is some(width) {
+    mask.stroke(shape.points, width)
+  } else {
+    mask.fill(shape.points)
+  }
+
   mask
 }
 
 fn span(positions: [Int], margin: Int) -> (Int, Int) {
-  (some(low), some(high)) = (positions.min(), positions.max()) else panic("a mark has points")
+  (some(low), some(high)) = (positions.min(), positions.max()) else panic("a shape has points")
   (low - margin, high + margin)
 }
 
@@ -111,18 +130,18 @@ fn Mask.fill(edit self, points: [Point]) {
 }
 
 // The lamp is above and to the left. Very dark shapes catch a highlight, and others a shadow.
-fn Mask.shading(self, mark: Mark, x: Int, y: Int) -> Shade {
+fn Mask.shading(self, shape: Shape, x: Int, y: Int) -> Shade {
   breadth = min(@right - @left, @bottom - @top) - 1
-  if mark.finish == :flat or breadth < 4 or (mark.width is some(width) and width < 3) {
-    return mark.shade
+  if shape.finish == :flat or breadth < 4 or (shape.width is some(width) and width < 3) {
+    return shape.shade
   }
 
-  if mark.shade == :coal {
+  if shape.shade == :coal {
     return if @has(x - 1, y - 1) { :coal } else { :slate }
   }
 
-  depth = if breadth >= 12 and mark.width is none { 2 } else { 1 }
-  if @has(x + 1, y + depth) { mark.shade } else { mark.shade.darker() }
+  depth = if breadth >= 12 and shape.width is none { 2 } else { 1 }
+  if @has(x + 1, y + depth) { shape.shade } else { shape.shade.darker() }
 }
 
 fn Mask.light(self, x: Int, y: Int) -> Int {

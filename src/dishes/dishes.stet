@@ -7,7 +7,7 @@ import ./meat
 import ./sweets
 import ./vegetables
 
-// Plating resizes this and may mirror it, so it mustn't have any lettering.
+// Plating resizes this and may mirror it.
 pub fn as_ordered(dish: Dish) -> Drawing {
   match dish {
     :boiled_sole => fish.boiled_sole()

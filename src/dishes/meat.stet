@@ -146,7 +146,7 @@ pub fn snail_and_quacks(beat: Beat) -> Drawing {
     curve("-3,-15 -1,-17 1,-14 -3,-10 -8,-15 -3,-22 5,-17 4,-8 -3,-4"),
   ])
 
-  bubble = group([oval(0, 0, 22, 7, :pearl), polygon("2,5 6,13 9,5", :pearl).joined()])
+  bubble = group([oval(0, 0, 24, 7, :pearl), polygon("2,5 6,13 9,5", :pearl).joined()])
   group([
     snail.at(-30, 0),
     live_duck(if beat.is_in(0, 5) { 22 } else { 0 }).scaled(0.8).at(37, -10),
