@@ -39,6 +39,11 @@ pub spec fn Frame.is_set_in(self, scene: Scene) -> Bool {
   }) <= 7
 }
 
+// The frame is the scene and nothing else, so it has no food to hide any of it.
+pub spec fn Frame.shows(self, scene: Scene) -> Bool {
+  @is_set_in(scene) and every gray in @grays { gray % 2 == 0 }
+}
+
 spec fn is_food(gray: u8) -> Bool { Shade.all.any(shade => shade.gray == gray) }
 
 // The lamp is at 94 to 102 percent, a scratch adds 18, and making a gray even may take 1.
@@ -52,8 +57,7 @@ spec fn lit(scene: Scene, cell: stage.Cell, lamp_percent: Int) -> Int {
 
 // The lamp wavers and the film is scratched, but it never slips in the gate, so frames line up.
 pub fn shoot(scene: Scene, edit rng: Rng) -> Frame {
-  claim every gray in result.grays { gray % 2 == 0 }
-  claim result.is_set_in(scene)
+  claim result.shows(scene)
 
   lamp_percent = rng.between(94, 102)
   var grays = List.filled_by(stage.area, cell => {

@@ -46,13 +46,13 @@ pub fn shoot(dinner: Dinner) -> Reels {
 
   // The result depends on the dish alone, and each loop has every beat, in order.
   claim result.bill.frames[2].serves(kitchen.as_said(dinner.dish, beat.first))
-  claim result.mischief.frames.size == beat.length and result.walk.frames.size == beat.length
+  claim result.mischief.frames.size == 16 and result.walk.frames.size == 16
   claim every step, frame in result.mischief.frames {
     frame.serves(kitchen.as_said(dinner.dish, Beat { step }))
   }
 
   claim every step, frame in result.walk.frames {
-    frame.is_set_in(dinner.waiter.walking(Beat { step }))
+    frame.shows(dinner.waiter.walking(Beat { step }))
   }
 
   var rng = random.stream(dinner.seed, 1)
@@ -133,7 +133,7 @@ fn cards_sheet(dish: Dish, edit rng: Rng) -> Sheet {
 
 fn sheet_of(name: Str, columns: Int, scenes: [Scene], edit rng: Rng) -> Sheet {
   claim result.frames.size == scenes.size
-  claim every index, frame in result.frames { frame.is_set_in(scenes[index]) }
+  claim every index, frame in result.frames { frame.shows(scenes[index]) }
 
   Sheet { name, columns, frames: scenes.map(scene => film.shoot(scene, edit rng)) }
 }
