@@ -13,13 +13,20 @@ const fumbled_lift = [0.0, 0, 5, 13, 17, 8, 0, 2, 0, 8, 20, 35, 52, 70, 90, 120]
 
 // Returns each frame's scenery, and the food that can be seen in it.
 pub fn unveiling(table: Scene, food: Serving, dignity: Dignity) -> List<(Scene, Serving)> {
-  lifts = if dignity is :impeccable | :flustered { smooth_lift } else { fumbled_lift }
-  List.filled_by(lifts.size, frame => {
-    lift = lifts[frame]
-    tilt = min(lift / 20, 1) * (dignity.wobble / 2 * F64(frame % 3 - 1) - 4)
-    cover = on_plate(cover_in_hand().turned(tilt).at(0, -lift))
+  claim result.size == 16
+  claim every frame, moment in result { moment.0 == table.plus(lifted(dignity, frame)) }
+
+  List.filled_by(smooth_lift.size, frame => {
+    cover = lifted(dignity, frame)
     (table.plus(cover), seen_below(sketch(cover), food))
   })
+}
+
+// The cover and the hand, where they are in this frame.
+pub fn lifted(dignity: Dignity, frame: Int) -> Drawing {
+  lift = if dignity is :impeccable | :flustered { smooth_lift[frame] } else { fumbled_lift[frame] }
+  tilt = min(lift / 20, 1) * (dignity.wobble / 2 * F64(frame % 3 - 1) - 4)
+  on_plate(cover_in_hand().turned(tilt).at(0, -lift))
 }
 
 // Food shows only below the cover's rim, so that a tall dish never pokes through the dome.

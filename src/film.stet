@@ -16,6 +16,10 @@ pub fn Scene.painted(gray_at: fn(Int, Int) -> u8) -> Scene {
 }
 
 pub fn Scene.plus(take self, art: Drawing) -> Scene {
+  claim every cell, gray in result.grays {
+    gray == (old @grays)[cell] or sketch(art).any(dab => dab.cell == cell)
+  }
+
   for dab in sketch(art) { @grays[dab.cell] = dab.shade.gray }
   self
 }

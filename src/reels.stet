@@ -12,6 +12,7 @@ import ./serving { Serving }
 import ./shade { Shade }
 import ./sheet { Sheet }
 import ./transformation { transformation }
+import ./waiter { Dignity }
 
 pub data Reels {
   cards: Sheet,
@@ -43,6 +44,10 @@ pub fn shoot(dinner: Dinner) -> Reels {
   claim every frame in result.mischief.frames { frame.is_set_in(dinner.setting.scene()) }
   claim result.bill.frames[0].is_set_in(dinner.setting.scene())
   claim result.bill.frames[2].is_set_in(dinner.setting.scene())
+  claim result.cover.frames.size == 16
+  claim every index, frame in result.cover.frames {
+    frame.is_set_in(dinner.setting.scene().plus(cover.lifted(dinner.waiter.dignity, index)))
+  }
 
   // The result depends on the dish alone, and each loop has every beat, in order.
   claim result.bill.frames[2].serves(kitchen.as_said(dinner.dish, beat.first))
@@ -63,7 +68,7 @@ pub fn shoot(dinner: Dinner) -> Reels {
   Reels {
     cards: cards_sheet(dinner.dish, edit rng),
     walk: sheet_of("walk", 8, beat.all().map(now => dinner.waiter.walking(now)), edit rng),
-    cover: cover_sheet(unveiling(table, meal.ordered, dinner.waiter.dignity), edit rng),
+    cover: cover_sheet(table, meal.ordered, dinner.waiter.dignity, edit rng),
     transformation: transformation_sheet(table, meal, edit rng),
     mischief: Sheet { name: "mischief", columns: 8, frames: close_ups(table, mischief, edit rng) },
     double_take: sheet_of("double-take", 8, double_take, edit rng),
@@ -71,8 +76,14 @@ pub fn shoot(dinner: Dinner) -> Reels {
   }
 }
 
-fn cover_sheet(moments: [(Scene, Serving)], edit rng: Rng) -> Sheet {
-  frames = moments.map(((scene, food)) => film.shoot_food(scene, food, edit rng))
+fn cover_sheet(table: Scene, food: Serving, dignity: Dignity, edit rng: Rng) -> Sheet {
+  claim result.frames.size == 16
+  claim every index, frame in result.frames {
+    frame.is_set_in(table.plus(cover.lifted(dignity, index)))
+  }
+
+  moments = unveiling(table, food, dignity)
+  frames = moments.map(((scene, seen)) => film.shoot_food(scene, seen, edit rng))
   Sheet { name: "cover", columns: 8, frames }
 }
 
