@@ -33,6 +33,7 @@ fn take_order(words: [Text], order: Order) -> u8 {
   }
 
   claim if order.seed is not none { draw_seed never called }
+  claim if result == 0 { serve returned _ }
 
   dish = menu.find(words.join(" "))
   if dish is none and not words.is_empty() {
@@ -55,6 +56,15 @@ fn serve(dinner: Dinner, folder: Path, scale: Scale) uses files, Console {
       filmed == dinner
         and (footage.sheets().any(sheet => saved == sheet.ppm(scale))
           or saved == projector.svg(footage).bytes)
+    }
+  }
+
+  // If it succeeds, it has saved every one of them.
+  claim if succeeds {
+    any reels.shoot(_) returned footage {
+      every sheet in footage.sheets() {
+        any io.save(_, saved, _) returned _ { saved == sheet.ppm(scale) }
+      } and any io.save(_, saved, _) returned _ { saved == projector.svg(footage).bytes }
     }
   }
 
