@@ -14,7 +14,7 @@ pub fn bill(title: Str, stage_of_meal: Str, food: Serving) -> Scene {
   largest = Shade.all.map(shade => food.count(shade)).max() else panic("there are shades")
   items = Shade.all.map(shade => {
     count = food.count(shade)
-    bar = block(0, 1, F64(count * longest_bar / max(largest, 1)), 5, shade)
+    bar = block(0, 1, F64(count * longest_bar / largest), 5, shade)
     group([item(shade.name, count), bar.at(bar_start, 0).only_if(count > 0)])
       .at(0, F64(21 + 9 * Int(shade)))
   })

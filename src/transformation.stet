@@ -58,8 +58,9 @@ fn along_hop(from: Cell, to: Cell, progress: F64) -> Cell {
   lift = 5 * (pi * progress).sin()
 
   // A pixel that would hop out of the top of the frame slides along it instead.
-  (y - lift).round().to_int_clamped(0, stage.height - 1) * stage.width
-    + x.round().to_int_clamped(0, stage.width - 1)
+  row = (y - lift).round().to_int_clamped(0, stage.height - 1)
+  column = x.round().to_int(0, stage.width - 1) else panic("a hop stays between its two ends")
+  row * stage.width + column
 }
 
 // Reorders each shade's places into upright strips, from left to right and top to bottom. Pairing
