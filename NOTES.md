@@ -1,8 +1,11 @@
 # Notes
 
 ## Open questions
-- **Does "a transformation" include lifting the cover, or the loop afterward?** We say no. The cover hides the food, and the result may squawk or drip as it misbehaves, so each has a sheet of its own. The transformation runs from the first tremble to the finished result.
-- **Whose accent do the swaps have to work in?** General American.
+- **Does "a transformation" include lifting the cover, or the loop afterward?** We say no. The cover hides the food, and the result may squawk or drip as it misbehaves, so each has a sheet of its own. The loop's count of food pixels strays by up to 27 percent, when the crow stops cawing. The transformation runs from the first tremble to the finished result.
+- **Whose accent do the swaps have to work in?** General American. "Flan and pies" works only if flan rhymes with pan, and not if it's said "flahn". "Hot dog" needs dog to rhyme with hog, and "wings and kale" needs whale to sound like wail.
+- **Should two orders for the same folder take turns?** Today they don't. If they run at once, both succeed, and the folder may hold some files from each dinner. Locking the folder would stop that, but it needs exceptions to the claims that the program uses no clock, no other chance and no other file calls, since waiting for a lock uses all three.
+- **Should an order that's stopped partway leave the earlier dinner whole?** Today each file is replaced in turn, so Ctrl-C or a full disk leaves files from both dinners, and Ctrl-C may leave a hidden, half-written one too. The alternative is to replace all eight or none.
+- **May the diner's hat leave the frame?** Today the top of it is cut off as it leaps from his head. We keep only the dishes inside the frame.
 
 ## Rules that must always hold
 1. **The kitchen wastes nothing.** Every frame of a transformation shows exactly as many food pixels in each gray as the dish that was ordered, however the film flickers.
@@ -21,4 +24,6 @@
 - Plating varies only the dish as it's ordered. A dish's result, and so its bill, is the same for every seed.
 - The film runs: the order, the reply, the walk twice, the cover, a pause on the dish, the transformation, the mischief three times, the double take, the last word and the two charts.
 - An order replaces the files of an earlier one in the same folder, and leaves other files alone.
+- Words in a dish stay upright and readable when it's drawn small.
+- An order prints nothing until all of its files are saved.
 - A bad command line or an unknown dish exits with 2, and saves nothing. A file that can't be saved exits with 1, and the sheets before it stay.

@@ -33,16 +33,17 @@ In the close-ups of the plate, the food is in the grays 21, 67, 111, 159, 205 an
 
 The result is drawn first. The dish that was ordered is then resized until it covers the same number of pixels, give or take some crumbs, and it takes the result's shades, darkest to darkest (src/kitchen.stet). From there on, pixels are only ever moved (src/serving.stet).
 
-To add a dish, give it a row in src/menu.stet, its sounds in src/menu.tests, and two drawings of about 2,000 to 2,800 pixels in src/dishes/. Look at them, and put their fingerprints in src/approved.tests. Do the same when you redraw one.
+To add a dish, give it a row in src/menu.stet, its sounds in src/menu.tests, and two drawings of about 2,000 to 2,800 pixels in src/dishes/. Look at them, and put their fingerprints in src/approved.tests. Do the same when you redraw one. Beside the diner, any words in a result are set in the capitals of src/small_font.txt, so leave them room, and list them in src/diner.tests.
 
 ## What's proved and what's tested
 
 **Proved,** for every dish and seed:
 - **The kitchen wastes nothing.** Each of the transformation's 48 frames has exactly as many pixels in each of the six food grays as the two dishes pictured on the bill. Those pixels are all food, however the film flickers.
-- **The plate never moves** in the transformation, the mischief or the bill's two pictures. Wherever there's no food, each of those frames has the pixels of one and the same table, as far as the flicker allows and but for seven specks of dust. The cover's sheet is only tested.
+- **The plate never moves** as the cover comes off, or in the transformation, the mischief or the bill's two pictures. Wherever there's no food, cover or hand, each of those frames has the pixels of one and the same table, as far as the flicker allows and but for seven specks of dust.
 - **The walk and the mischief have all 16 beats of their loops, in order.** The food in the mischief and in the bill's second picture depends on the dish alone. That the last beat leads back to the first is only tested.
 - **A PPM holds its frames' own pixels,** enlarged, on a grid with no gaps. Its header is only tested.
-- **The same order and seed give the same dinner.** Chance is used only to draw a seed when you give none, and the clock isn't used at all. Nothing is saved but that dinner's sheets and film. That they're all saved, each under its own name, is only tested.
+- **The same order and seed give the same dinner.** Chance is used only to draw a seed when you give none, and the clock isn't used at all. Nothing is saved but that dinner's sheets and film.
+- **An order that exits with 0 has saved its sheets and its film.** It prints nothing until then, so a closed pipe can't cut it short. That the sheets are the seven above, each under its own name, is only tested.
 
 No proof rules out a panic, or says what a drawing looks like.
 
@@ -54,6 +55,7 @@ No proof rules out a panic, or says what a drawing looks like.
 - The transformation starts on the uncovered dish, and ends on the loop's first frame. That's on two seeds for each dish.
 - The mischief comes back to its first frame without a jump. So does the walk, at every degree of dignity.
 - Every plating fits in the frame, and so does every frame of mischief, in close-up and beside the diner.
+- A result's words, such as QUACK!, can be read both in close-up and beside the diner.
 - The waiter swaps two opening sounds and changes nothing else, going by pronunciations that were written by hand.
 
 **Only tested,** on a few dinners:
