@@ -16,6 +16,15 @@ test "every diner gets through his double take" (seed: u64) {
   expect dinner.diner.double_take(dinner.dish, dinner.setting).size == 32
 }
 
+test "the top hat that seed 11 gives him stays below the top of the frame" {
+  dinner = Dinner.new(11, :peas_and_carrots)
+  room = dinner.setting.wide_scene()
+  expect dinner.diner.hat == :topper
+  for scene in dinner.diner.double_take(dinner.dish, dinner.setting) {
+    expect scene.grays[..stage.width] == room.grays[..stage.width]
+  }
+}
+
 test "no result is cut off by the frame as it misbehaves beside him" {
   dish = each(Dish.all)
   for now in beat.all() {
