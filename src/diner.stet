@@ -27,14 +27,16 @@ table Pose     | frames: Size | turn: F64 | eyes: Eyes | mouth: Mouth | shock: F
   aghast       | 6            | 1         | :popping   | :gaping      | 1          | "!!!"
 }
 
+fn pose_in_each_frame() -> List<Pose> { Pose.all.flat_map(pose => List.filled(pose.frames, pose)) }
+
 // The dish misbehaves beside him throughout.
 pub fn Diner.double_take(self, dish: Dish, setting: PlaceSetting) -> List<Scene> {
-  poses = Pose.all.flat_map(pose => List.filled(pose.frames, pose))
+  poses = pose_in_each_frame()
   room = setting.wide_scene()
   List.filled_by(poses.size, step => {
     now = Beat { step }
     room.plus(group([
-      @figure(poses[step], now).at(34, 79),
+      @figure(poses[step], now),
       plate_beside_him(dish, now),
       lettered(poses[step].thought, :pearl).at(66, 18),
     ]))
@@ -46,7 +48,8 @@ fn plate_beside_him(dish: Dish, now: Beat) -> Drawing {
   group([plate, dishes.as_said(dish, now).scaled(0.56)]).at(94, 84)
 }
 
-// The origin is where he meets the table.
+// All of him and all that he wears or holds, in his place on the stage. He's drawn from where he
+// meets the table.
 fn Diner.figure(self, pose: Pose, now: Beat) -> Drawing {
   shiver = if pose == :aghast { F64(now.step % 2) } else { 0 }
   nod = if pose is :glancing | :content { 2 * now.hop(4) } else { 0 }
@@ -63,7 +66,7 @@ fn Diner.figure(self, pose: Pose, now: Beat) -> Drawing {
     head.at(shiver, nod - 37 - rise),
     in_fist(fork()).turned(-14 * pose.shock).at(-23, 1 - 2 * rise + shiver),
     in_fist(knife()).turned(14 * pose.shock).at(23, 1 - 2 * rise - shiver),
-  ])
+  ]).at(34, 79)
 }
 
 fn Hat.drawing(self) -> Drawing {

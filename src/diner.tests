@@ -1,4 +1,5 @@
 import ./dinner { Dinner }
+import ./framing
 import ./place_setting { on_plate }
 import ./reading
 import ./shade { Shade }
@@ -22,6 +23,15 @@ test "the top hat that seed 11 gives him stays below the top of the frame" {
   expect dinner.diner.hat == :topper
   for scene in dinner.diner.double_take(dinner.dish, dinner.setting) {
     expect scene.grays[..stage.width] == room.grays[..stage.width]
+  }
+}
+
+test "no diner is cut off by the frame, and nor is his hat" {
+  hat = each(Hat.all)
+  has_monocle = each(false, true)
+  diners = framing.every_face().map(face => Diner { face, hat, has_monocle })
+  for step, pose in pose_in_each_frame() {
+    expect framing.is_in_frame(group(diners.map(diner => diner.figure(pose, Beat { step }))))
   }
 }
 

@@ -20,9 +20,7 @@ const room_period = pace * beat.length
 const floor = 78
 
 pub fn Waiter.walking(self, now: Beat) -> Scene {
-  Scene
-    .painted((x, y) => room((x + pace * now.step) % room_period, y))
-    .plus(@figure(now).at(54, 88))
+  Scene.painted((x, y) => room((x + pace * now.step) % room_period, y)).plus(@figure(now))
 }
 
 fn room(x: Int, y: Int) -> u8 {
@@ -41,6 +39,7 @@ fn room(x: Int, y: Int) -> u8 {
   if from_lamp + (x + y) % 2 * 2 < 11 { 196 } else if x % 6 == 3 { 154 } else { 168 }
 }
 
+// All of him and all that he carries, in his place on the stage.
 fn Waiter.figure(self, now: Beat) -> Drawing {
   dignity = @dignity
   hip = -26 - (dignity.bounce * now.hop(2)).round()
@@ -64,7 +63,7 @@ fn Waiter.figure(self, now: Beat) -> Drawing {
       .turned(if dignity == :impeccable { -22 } else { lean })
       .at(1.5 * shoulder + 1, hip - 36),
     sweat(now).at(shoulder - 10, hip - 44).only_if(dignity == :flustered),
-  ])
+  ]).at(54, 88)
 }
 
 // A foot slides back with the floor for half of the loop, and swings forward for the other half.
