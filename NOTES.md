@@ -5,7 +5,6 @@
 - **Whose accent do the swaps have to work in?** General American. "Flan and pies" works only if flan rhymes with pan, and not if it's said "flahn". "Hot dog" needs dog to rhyme with hog, and "wings and kale" needs whale to sound like wail.
 - **Should two orders for the same folder take turns?** Today they don't. If they run at once, both succeed, and the folder may hold some files from each dinner. Locking the folder would stop that, but it needs exceptions to the claims that the program uses no clock, no other chance and no other file calls, since waiting for a lock uses all three.
 - **Should an order that's stopped partway leave the earlier dinner whole?** Today each file is replaced in turn, so Ctrl-C or a full disk leaves files from both dinners, and Ctrl-C may leave a hidden, half-written one too. The alternative is to replace all eight or none.
-- **May the diner's hat leave the frame?** Today the top of it is cut off as it leaps from his head. We keep only the dishes inside the frame.
 
 ## Rules that must always hold
 1. **The kitchen wastes nothing.** Every frame of a transformation shows exactly as many food pixels in each gray as the dish that was ordered, however the film flickers.
@@ -16,6 +15,7 @@
 6. **Loops close.** The frame that would follow a loop's last is its first.
 7. **The same order and seed always give the same dinner.**
 8. **film.svg plays the whole dinner,** with the very frames that are on the sheets.
+9. **Neither person is ever cut off by the frame.** In every frame of the walk and the double take, all of him, and all that he wears or carries, is inside it, with at least one pixel to spare at the top and at the sides. Only the cover and the hand that lifts it may leave their close-up.
 
 ## Other rules
 - A dish's name may be typed in any case, with spaces or hyphens. The menu doesn't give away what it becomes.
@@ -23,6 +23,7 @@
 - A seed is a whole number from 0 to 2^64 - 1.
 - Plating varies only the dish as it's ordered. A dish's result, and so its bill, is the same for every seed.
 - The film runs: the order, the reply, the walk twice, the cover, a pause on the dish, the transformation, the mischief three times, the double take, the last word and the two charts.
+- The diner's hat leaps clear of his head, and hangs whole in the air beside him until the double take ends.
 - An order replaces the files of an earlier one in the same folder, and leaves other files alone.
 - Words in a dish stay upright and readable when it's drawn small.
 - An order prints nothing until all of its files are saved.

@@ -55,8 +55,12 @@ No proof rules out a panic, or says what a drawing looks like.
 - The transformation starts on the uncovered dish, and ends on the loop's first frame. That's on two seeds for each dish.
 - The mischief comes back to its first frame without a jump. So does the walk, at every degree of dignity.
 - Every plating fits in the frame, and so does every frame of mischief, in close-up and beside the diner.
+- Once the diner's hat has leapt, it touches nothing else in the picture. That's with every hat, on one face for each dish.
 - A result's words, such as QUACK!, can be read both in close-up and beside the diner.
 - The waiter swaps two opening sounds and changes nothing else, going by pronunciations that were written by hand.
+
+**Only tested,** on every face, hat, monocle, build and degree of dignity:
+- In each frame of the walk and the double take, all of the person and all that he wears or carries is inside the frame, with a pixel to spare.
 
 **Only tested,** on a few dinners:
 - film.svg shows the sheets' frames pixel for pixel, in the right order and for the right time. A script plays it, and not a browser.

@@ -54,10 +54,11 @@ fn Diner.figure(self, pose: Pose, now: Beat) -> Drawing {
   shiver = if pose == :aghast { F64(now.step % 2) } else { 0 }
   nod = if pose is :glancing | :content { 2 * now.hop(4) } else { 0 }
   rise = 5 * pose.shock
+  flight = hat_flight(pose)
   head = group([
     @face.head(Expression { turn: pose.turn, eyes: pose.eyes, mouth: pose.mouth, hair_lift: rise }),
     monocle(pose).only_if(@has_monocle),
-    @hat.drawing().turned(-20 * pose.shock).at(-5 * pose.shock, -13 - 12 * pose.shock),
+    @hat.drawing().turned(flight.tilt).at(flight.across, -13 - flight.up),
   ])
 
   group([
@@ -67,6 +68,17 @@ fn Diner.figure(self, pose: Pose, now: Beat) -> Drawing {
     in_fist(fork()).turned(-14 * pose.shock).at(-23, 1 - 2 * rise + shiver),
     in_fist(knife()).turned(14 * pose.shock).at(23, 1 - 2 * rise - shiver),
   ]).at(34, 79)
+}
+
+// How far the hat is from its place on his head, in pixels and degrees.
+data Flight { across: F64, up: F64, tilt: F64 }
+
+// There's no room above him once he has risen, so it sails over his exclamation marks.
+table hat_flight(pose: Pose) -> Flight {
+  :seeing  => Flight { across: 9, up: 7, tilt: 12 }
+  :leaping => Flight { across: 44, up: 5, tilt: 35 }
+  :aghast  => Flight { across: 48, up: 2, tilt: 45 }
+  else     => Flight { across: 0, up: 0, tilt: 0 }
 }
 
 fn Hat.drawing(self) -> Drawing {

@@ -1,4 +1,5 @@
 import ./dinner { Dinner }
+import ./face { Hair }
 import ./framing
 import ./place_setting { on_plate }
 import ./reading
@@ -33,6 +34,30 @@ test "no diner is cut off by the frame, and nor is his hat" {
   for step, pose in pose_in_each_frame() {
     expect framing.is_in_frame(group(diners.map(diner => diner.figure(pose, Beat { step }))))
   }
+}
+
+test "his hat leaps clear of him, and touches nothing else in the picture" {
+  dish = each(Dish.all)
+  dinner = Dinner.new(u64(Int(dish)), dish)
+  face = Face { ..dinner.diner.face, hair: Hair.all[Int(dish) % Hair.all.size] }
+  bare = Diner { ..dinner.diner, face, hat: :bare }.double_take(dish, dinner.setting)
+  room = dinner.setting.wide_scene()
+  neighbors = [0, -1, 1, -stage.width, stage.width]
+  for hat in Hat.all.filter(hat => hat != :bare) {
+    hatted = Diner { ..dinner.diner, face, hat }.double_take(dish, dinner.setting)
+
+    // From the leap to the end.
+    for step in 25..32 {
+      hat_cells = cells_that_differ(hatted[step], bare[step])
+      others = Set.of(cells_that_differ(bare[step], room))
+      expect hat_cells.size > 250
+      expect hat_cells.all(cell => neighbors.all(offset => not others.has(cell + offset)))
+    }
+  }
+}
+
+fn cells_that_differ(one: Scene, other: Scene) -> List<Int> {
+  List.filled_by(stage.area, cell => cell).filter(cell => one.grays[cell] != other.grays[cell])
 }
 
 test "no result is cut off by the frame as it misbehaves beside him" {
