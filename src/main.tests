@@ -113,6 +113,15 @@ test "a bad order is refused, and nothing is saved" with scenarios {
   })
 }
 
+test "flan and pies is refused like any other unknown dish" with scenarios {
+  with_tool(() => {
+    refused = run_command("order flan and pies --seed 1")
+    expect refused.exit_code == 2 and refused.stdout == ""
+    expect refused == run_command("order gruel --seed 1")
+    expect saved_names() == []
+  })
+}
+
 fn saved_names() -> List<Str> {
   file_names.filter(name => scenarios.read_file_bytes("dinner/{name}") is not none)
 }
