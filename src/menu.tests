@@ -1,20 +1,22 @@
 // How each word on the menu sounds, in ARPAbet. Spelling is no guide: "sole" rhymes with "bowl".
+// The accent is General American. Give a word an entry for each way that it's commonly said there,
+// and not just for the way that suits the swap.
 const dictionary = """
-  and AH N D
+  and AH N D, and AE N D, and AH N
   boiled B OY L D, sole S OW L, soiled S OY L D, bowl B OW L
   peas P IY Z, carrots K EH R AH T S, keys K IY Z, parrots P EH R AH T S
   lox L AA K S, clams K L AE M Z, clocks K L AA K S, lambs L AE M Z
-  kippers K IH P ER Z, slaw S L AO, slippers S L IH P ER Z, caw K AO
+  kippers K IH P ER Z, slaw S L AO, slaw S L AA, slippers S L IH P ER Z, caw K AO, caw K AA
   lobster L AA B S T ER, mousse M UW S, mobster M AA B S T ER, loose L UW S
   duck D AH K, trout T R AW T, truck T R AH K, doubt D AW T
   chips CH IH P S, sherry SH EH R IY, ships SH IH P S, cherry CH EH R IY
-  of AH V
+  of AH V, of AH
   snow S N OW, poe P OW, sneeze S N IY Z
   mound M AW N D, rice R AY S, round R AW N D, mice M AY S
   pot P AA T, noodles N UW D AH L Z, knot N AA T, poodles P UW D AH L Z
   mixed M IH K S T, nuts N AH T S, nixed N IH K S T, mutts M AH T S
   pears P EH R Z, cheese CH IY Z, chairs CH EH R Z
-  hot HH AA T, dog D AA G, dot D AA T, hog HH AA G
+  hot HH AA T, dog D AA G, dog D AO G, dot D AA T, hog HH AA G, hog HH AO G
   wings W IH NG Z, kale K EY L, kings K IH NG Z, whale W EY L
   quail K W EY L, snacks S N AE K S, snail S N EY L, quacks K W AE K S
   pork P AO R K, figs F IH G Z, fork F AO R K, pigs P IH G Z
@@ -25,28 +27,42 @@ const dictionary = """
   muffin M AH F IH N, pop P AA P, puffin P AH F IH N, mop M AA P
   tea T IY, buns B AH N Z, bee B IY, tons T AH N Z
   mug M AH G, juice JH UW S, jug JH AH G, moose M UW S
-  flan F L AE N, pies P AY Z, pan P AE N, flies F L AY Z
+  flan F L AE N, flan F L AA N, pies P AY Z, pan P AE N, flies F L AY Z
   """
 
 // The consonants before a word's first vowel, and the rest of it.
 data Sound { onset: List<Text>, rest: List<Text> }
 
-fn pronounce(word: Str) -> Sound {
+fn pronunciations(word: Str) -> List<Sound> {
   entries = dictionary.replace("\n", ",").split(',').map(entry => entry.words().map(w => "{w}"))
-  entry = entries.first_where(each_entry => each_entry[0] == word) else panic("a word is missing")
-  vowel = entry.find_where(sound => "AEIOU".has(sound[0])) else panic("a word has no vowel")
-  Sound { onset: entry[1..vowel], rest: entry[vowel..] }
+  sounds = entries.filter(entry => entry[0] == word).map(entry => {
+    vowel = entry.find_where(sound => "AEIOU".has(sound[0])) else panic("a word has no vowel")
+    Sound { onset: entry[1..vowel], rest: entry[vowel..] }
+  })
+
+  if sounds.is_empty() { panic("a word is missing") }
+  sounds
 }
 
-fn aloud(phrase: Str) -> List<Sound> { phrase.lower_ascii().words().map(word => pronounce(word)) }
+// Every way to say the phrase.
+fn aloud(phrase: Str) -> List<List<Sound>> {
+  var readings: List<List<Sound>> = [[]]
+  for word in phrase.lower_ascii().words() {
+    readings = readings.flat_map(start => pronunciations(word).map(sound => start + [sound]))
+  }
 
+  readings
+}
+
+// However the order is said, swapping its opening sounds gives a way to say the reply.
 fn is_spoonerism(ordered: Str, said: Str) -> Bool {
-  var sounds = aloud(ordered)
-  last = sounds.size - 1
-  first_onset = copy sounds[0].onset
-  sounds[0].onset = sounds[last].onset
-  sounds[last].onset = first_onset
-  sounds == aloud(said) and sounds != aloud(ordered)
+  aloud(ordered).all(sounds => {
+    last = sounds.size - 1
+    var swapped = copy sounds
+    swapped[0].onset = sounds[last].onset
+    swapped[last].onset = sounds[0].onset
+    aloud(said).has(swapped) and swapped != sounds
+  })
 }
 
 test "every swap works aloud" {
