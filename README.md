@@ -33,7 +33,7 @@ In the close-ups of the plate, the food is in the grays 21, 67, 111, 159, 205 an
 
 The result is drawn first. The dish that was ordered is then resized until it covers the same number of pixels, give or take some crumbs, and it takes the result's shades, darkest to darkest (src/kitchen.stet). From there on, pixels are only ever moved (src/serving.stet).
 
-To add a dish, give it a row in src/menu.stet, its sounds in src/menu.tests, and two drawings of about 2,000 to 2,800 pixels in src/dishes/. Look at them, and put their fingerprints in src/approved.tests. Do the same when you redraw one. Beside the diner, any words in a result are set in the capitals of src/small_font.txt, so leave them room, and list them in src/diner.tests.
+To add a dish, give it a row in src/menu.stet, every common way to say its words in src/menu.tests, and two drawings of about 2,000 to 2,800 pixels in src/dishes/. Look at them, and put their fingerprints in src/approved.tests. Do the same when you redraw one. Beside the diner, any words in a result are set in the capitals of src/small_font.txt, so leave them room, and list them in src/diner.tests.
 
 ## What's proved and what's tested
 
@@ -57,7 +57,7 @@ No proof rules out a panic, or says what a drawing looks like.
 - Every plating fits in the frame, and so does every frame of mischief, in close-up and beside the diner.
 - Once the diner's hat has leapt, it touches nothing else in the picture. That's with every hat, on one face for each dish.
 - A result's words, such as QUACK!, can be read both in close-up and beside the diner.
-- The waiter swaps two opening sounds and changes nothing else, going by pronunciations that were written by hand.
+- The waiter swaps two opening sounds and changes nothing else, going by General American pronunciations that were written by hand. If a word has several, the swap works with each.
 
 **Only tested,** on every face, hat, monocle, build and degree of dignity:
 - In each frame of the walk and the double take, all of the person and all that he wears or carries is inside the frame, with a pixel to spare.

@@ -44,7 +44,7 @@ table approved_food(dish: Dish) -> (Str, Str) {
   :muffin_and_pop   => ("5a9c4fdf", "e348b910")
   :tea_and_buns     => ("13a99e4a", "af943c92")
   :mug_of_juice     => ("530f86d0", "743fd695")
-  :flan_and_pies    => ("1e6d875a", "167e945f")
+  :cake_and_rolls   => ("2b51aa1d", "4aab184f")
 }
 
 test "every dish looks as it did when it was approved" {

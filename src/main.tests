@@ -8,7 +8,40 @@ test "the menu lists the dishes by course" with scenarios {
   with_tool(() => {
     listed = run_command("menu")
     expect listed.exit_code == 0
-    expect listed.stdout.starts_with("Fish\n  Boiled sole\n")
+    expect listed.stdout == """
+      Fish
+        Boiled sole
+        Lox and clams
+        Kippers and slaw
+        Lobster mousse
+        Duck and trout
+        Chips and sherry
+
+      Meat and game
+        Hot dog
+        Wings and kale
+        Quail and snacks
+        Pork and figs
+        Roast goat
+        Rack of lamb
+
+      Vegetables and sides
+        Peas and carrots
+        Snow peas
+        Mound of rice
+        Pot of noodles
+        Mixed nuts
+        Pears and cheese
+
+      Sweets and drinks
+        Jelly beans
+        Honey bun
+        Muffin and pop
+        Tea and buns
+        Mug of juice
+        Cake and rolls
+
+      """
   })
 }
 
@@ -22,6 +55,33 @@ test "an order is repeated wrongly, and its sheets are saved" with scenarios {
       """)
     expect saved("dinner/mischief.ppm").starts_with("P6\n1024 192\n255\n")
     expect saved("dinner/film.svg").starts_with("<svg ")
+  })
+}
+
+test "each of these orders announces its dish, its muddle and its files" with scenarios {
+  (order, seed, ordered, said) = each(
+    ("peas and carrots", 11, "Peas and carrots", "Keys and parrots"),
+    ("cake and rolls", 1, "Cake and rolls", "Rake and coals"),
+    ("", 22, "Cake and rolls", "Rake and coals"),
+    ("", 7, "Mixed nuts", "Nixed mutts"),
+  )
+
+  with_tool(() => {
+    served = run_command("order {order} --seed {seed} --scale 1")
+    expect served.exit_code == 0
+    expect served.stdout == """
+      “{ordered}, please.” (seed {seed})
+      “{said}, very good.”
+        cards.ppm: 12 frames, 4 to a row
+        walk.ppm: 16 frames, 8 to a row
+        cover.ppm: 16 frames, 8 to a row
+        transformation.ppm: 48 frames, 8 to a row
+        mischief.ppm: 16 frames, 8 to a row
+        double-take.ppm: 32 frames, 8 to a row
+        bill.ppm: 4 frames, 2 to a row
+        film.svg: all of it, to play in a browser
+
+      """
   })
 }
 

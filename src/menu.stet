@@ -32,7 +32,7 @@ pub table Dish     | course: Course | ordered: Str       | said: Str          | 
   muffin_and_pop   | :sweets        | "Muffin and pop"   | "Puffin and mop"   | "He cleans up after himself, sir."
   tea_and_buns     | :sweets        | "Tea and buns"     | "Bee and tons"     | "Just something light, sir."
   mug_of_juice     | :sweets        | "Mug of juice"     | "Jug of moose"     | "Freshly squeezed in, sir."
-  flan_and_pies    | :sweets        | "Flan and pies"    | "Pan and flies"    | "At least they are not in the soup."
+  cake_and_rolls   | :sweets        | "Cake and rolls"   | "Rake and coals"   | "I shall be raked over them, sir."
 }
 
 // Finds a dish by its name on the menu, whatever the case, and with hyphens or spaces.

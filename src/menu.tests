@@ -27,6 +27,7 @@ const dictionary = """
   muffin M AH F IH N, pop P AA P, puffin P AH F IH N, mop M AA P
   tea T IY, buns B AH N Z, bee B IY, tons T AH N Z
   mug M AH G, juice JH UW S, jug JH AH G, moose M UW S
+  cake K EY K, rolls R OW L Z, rake R EY K, coals K OW L Z
   flan F L AE N, flan F L AA N, pies P AY Z, pan P AE N, flies F L AY Z
   """
 
@@ -74,6 +75,10 @@ test "a near miss isn't a spoonerism" {
   expect not is_spoonerism("peas and carrots", "keys and carrots")
   expect not is_spoonerism("peas and carrots", "parrots and keys")
   expect not is_spoonerism("peas and parrots", "peas and parrots")
+}
+
+test "a swap isn't a spoonerism if it works for only one way of saying a word" {
+  expect not is_spoonerism("flan and pies", "pan and flies")
 }
 
 test "every dish is listed, and can be ordered by that name" {

@@ -33,7 +33,7 @@ pub fn as_ordered(dish: Dish) -> Drawing {
     :muffin_and_pop => sweets.muffin_and_pop()
     :tea_and_buns => sweets.tea_and_buns()
     :mug_of_juice => sweets.mug_of_juice()
-    :flan_and_pies => sweets.flan_and_pies()
+    :cake_and_rolls => sweets.cake_and_rolls()
   }
 }
 
@@ -62,6 +62,6 @@ pub fn as_said(dish: Dish, beat: Beat) -> Drawing {
     :muffin_and_pop => sweets.puffin_and_mop(beat)
     :tea_and_buns => sweets.bee_and_tons(beat)
     :mug_of_juice => sweets.jug_of_moose(beat)
-    :flan_and_pies => sweets.pan_and_flies(beat)
+    :cake_and_rolls => sweets.rake_and_coals(beat)
   }
 }

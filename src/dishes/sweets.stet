@@ -248,57 +248,59 @@ pub fn jug_of_moose(beat: Beat) -> Drawing {
   ])
 }
 
-pub fn flan_and_pies() -> Drawing {
-  flan = group([
-    oval(0, -1, 20, 4, :coal),
-    blob("-11,-22 11,-22 13,-17 16,-3 0,0 -16,-3 -13,-17", :pearl),
-    blob("-11,-23 0,-26 11,-23 12,-16 7,-18 4,-12 1,-17 -5,-17 -9,-13 -12,-18", :coal),
+pub fn cake_and_rolls() -> Drawing {
+  candle = group([rod("0,0 0,-8", 3, :pewter), blob("0,-17 2,-12 0,-10 -2,-12", :pearl)])
+  cake = group([
+    polygon("-21,-27 21,-27 21,-3 16,0 7,2 -7,2 -16,0 -21,-3", :coal),
+    hose("-20,-12 -11,-9 0,-8 11,-9 20,-12", 3, :pearl).flat(),
+    oval(0, -27, 22, 6, :pearl),
+    stamped(rod("0,0 0,4", 5, :pearl), "-18,-25 -9,-22 0,-22 9,-22 18,-25").joined(),
+    stamped(candle, "-12,-28 0,-27 12,-28"),
   ])
 
-  pie = group([
-    polygon("-19,-8 19,-8 15,0 -15,0", :slate),
-    blob("-18,-9 -10,-17 0,-19 10,-17 18,-9", :pewter),
-    repeated(8, i => disc(5 * i - 17.5, -8, 2, :silver)),
-    line("0,-16 0,-13"),
-    line("6,-15 8,-13").with_mirror_image(),
+  roll = group([
+    blob("-14,-4 -10,-11 0,-14 10,-11 14,-4 9,0 -9,0", :silver),
+    stamped(hose("2,-12 -1,-9 -2,-5", 2, :slate).flat(), "-6,1 0,0 6,1"),
   ])
 
-  group([
-    flan.at(-26, 0),
-    pie.at(17, -19),
-    pie.at(21, 4),
-    stamped(wisp(0, :pearl), "12,-42 23,-42"),
-  ])
+  group([cake.at(-22, -1), roll.turned(8).at(28, -12), roll.at(36, 0), roll.at(14, 4)])
 }
 
-// The pan swats, and always misses.
-pub fn pan_and_flies(beat: Beat) -> Drawing {
-  pan = group([
-    rod("0,0 26,0", 5, :slate),
-    dots("1,0 2,0"),
-    oval(44, 0, 20, 15, :silver),
-    oval(44, -1, 17, 12, :coal).flat(),
-    oval(45, 1, 14, 9, :slate).flat(),
-    curve("35,0 38,-4 44,-6", :silver),
+// The rake pokes the coals, which flare up, and it hops back from the heat.
+pub fn rake_and_coals(beat: Beat) -> Drawing {
+  rake = group([
+    rod("0,-14 0,-58", 4, :pearl),
+    rod("0,-12 0,-20", 4, :pewter),
+    repeated(6, i => rod("0,-11 0,1", 3.6, :coal).flat().at(7.2 * i - 18, 0)),
+    rod("-18,-12 18,-12", 4, :pearl),
   ])
 
-  swat = beat.keyed([-14, -20, -27, -33, -38, -42, -44, -30, -2, -8, -2, -4, -3, -5, -8, -11])
-  group([
-    pan.turned(swat).at(-42, -6),
-    housefly(beat).at(36 + 6 * beat.wave(), -14 - 10 * beat.hop()),
-    housefly(beat.plus(1)).at(22 + 18 * beat.wave(), -50 + 5 * beat.wave(2)),
-    housefly(beat).at(-34 + 6 * beat.wave(2), -44 + 8 * beat.wave()),
+  lump = group([
+    polygon("-8,-1 -7,-8 -1,-11 7,-8 8,-2 3,1", :coal),
+    polygon("-1,-9 5,-7 0,-6 -5,-7", :slate).flat(),
+    line("-4,-2 0,-3 2,-1 5,-4", :pearl),
   ])
+
+  flare = beat.keyed([0, 0, 0, 0, 0, 2, 8, 12, 10, 8, 6, 4, 3, 2, 1, 0])
+  fire = group([
+    flame(beat.plus(3), 22 + flare / 2).at(-14, -9),
+    flame(beat.plus(6), 24 + flare / 2).at(14, -9),
+    flame(beat, 30 + flare).at(0, -17),
+    stamped(lump, "0,-18 -8,-10"),
+    stamped(lump.mirrored(), "8,-11 0,-2"),
+    stamped(lump, "-16,-1 16,-1 -8,5"),
+    lump.mirrored().at(9, 6),
+  ])
+
+  reach = beat.keyed([0, 2, 5, 8, 11, 13, 9, 3, -1, -2, -2, -2, -2, -1, -1, 0])
+  leap = beat.keyed([0, 0, 0, 0, 0, 0, 5, 9, 10, 7, 0, 3, 4, 0, 1, 0])
+  group([fire.at(24, 0), rake.turned(-8 - reach).at(reach - 26, 4 - leap)])
 }
 
-fn housefly(beat: Beat) -> Drawing {
+fn flame(beat: Beat, height: F64) -> Drawing {
+  lick = 3 * beat.wave(4)
   group([
-    group([
-      line("2,2 6,5 6,7"),
-      line("1,4 3,8"),
-      oval(7, 0, 6, 2.4, :pearl).turned(-18 - 22 * F64(beat.step % 2)),
-    ]).with_mirror_image(),
-    oval(0, 1, 3, 5, :coal),
-    group([disc(3, -4, 2, :silver), dots("3,-4")]).with_mirror_image(),
-  ])
+    polygon("-6,0 -9,-9 -7,-19 -3,-14 {lick},-30 5,-18 8,-21 9,-9 6,0", :pearl),
+    polygon("-4,0 -4,-8 {lick / 2},-18 4,-8 4,0", :pewter).flat(),
+  ]).stretched(1, height / 30)
 }
