@@ -1,12 +1,7 @@
 # Notes
 
-## Open questions
-- **Does "a transformation" include lifting the cover, or the loop afterward?** We say no. The cover hides the food, and the result may squawk or drip as it misbehaves, so each has a sheet of its own. The loop's count of food pixels strays by up to 27 percent, when the crow stops cawing. The transformation runs from the first tremble to the finished result.
-- **Should two orders for the same folder take turns?** Today they don't. If they run at once, both succeed, and the folder may hold some files from each dinner. Locking the folder would stop that, but it needs exceptions to the claims that the program uses no clock, no other chance and no other file calls, since waiting for a lock uses all three.
-- **Should an order that's stopped partway leave the earlier dinner whole?** Today each file is replaced in turn, so Ctrl-C or a full disk leaves files from both dinners, and Ctrl-C may leave a hidden, half-written one too. The alternative is to replace all eight or none.
-
 ## Rules that must always hold
-1. **The kitchen wastes nothing.** Every frame of a transformation shows exactly as many food pixels in each gray as the dish that was ordered, however the film flickers.
+1. **The kitchen wastes nothing.** Every frame of a transformation shows exactly as many food pixels in each gray as the dish that was ordered, however the film flickers. A transformation is the 48 frames from the first tremble to the finished result. The cover and the mischief needn't keep its count of pixels.
 2. **The bill is honest.** Its numbers are what I get by counting the pixels of the two dishes beside it. Each chart has its own dish's name, and its bars are to scale.
 3. **Every swap works aloud.** The waiter trades the opening sounds of two words, and changes no other sound. The accent is General American, in which dog rhymes with hog, and whale sounds like wail. A swap has to work for each common way of saying its words. The diner's card has the order, and the waiter's has the swap.
 4. **I can tell what both dishes are,** at sprite size, and neither is cut off by the frame.
@@ -27,3 +22,5 @@
 - Words in a dish stay upright and readable when it's drawn small.
 - An order prints nothing until all of its files are saved.
 - A bad command line or an unknown dish exits with 2, and saves nothing. A file that can't be saved exits with 1, and the sheets before it stay.
+- Two orders for one folder don't take turns, and an order that fails or is stopped isn't undone. Either may leave files from two dinners.
+- What the review named as only tested, which README.md lists, may stay only tested.

@@ -207,6 +207,25 @@ test "a file that can't be saved is reported, and the sheets before it stay" wit
   })
 }
 
+test "an order that fails isn't undone, and ordering again mends the folder" with scenarios {
+  with_tool(() => {
+    expect run_command("order hot dog --seed 2 --scale 1 --out fresh").exit_code == 0
+    expect run_command("order --seed 1 --scale 1").exit_code == 0
+    scenarios.remove_file("dinner/mischief.ppm")
+    scenarios.write_file("dinner/mischief.ppm/keep.txt", "A folder is in the way.\n")
+    refused = run_command("order hot dog --seed 2 --scale 1")
+    expect refused.exit_code == 1 and refused.stdout == ""
+    expect refused.stderr.contains("mischief.ppm")
+    expect saved("dinner/cards.ppm") == saved("fresh/cards.ppm")
+    expect saved("dinner/bill.ppm") != saved("fresh/bill.ppm")
+
+    scenarios.remove_file("dinner/mischief.ppm/keep.txt")
+    _ = scenarios.main_host().edit_disk(disk => disk.folders.swap_remove("dinner/mischief.ppm"))
+    expect run_command("order hot dog --seed 2 --scale 1").exit_code == 0
+    expect files_that_differ("dinner", "fresh") == []
+  })
+}
+
 test "a folder that can't be made is reported" with scenarios {
   with_tool(() => {
     scenarios.write_file("taken", "a file")
