@@ -7,17 +7,23 @@
 4. **I can tell what both dishes are,** at sprite size, and neither is cut off by the frame.
 5. **Frames line up.** They're all one size, on a grid with no gaps, and the plate never moves. The transformation starts on the dish that was uncovered, and ends on the first frame of the loop.
 6. **Loops close.** The frame that would follow a loop's last is its first.
-7. **The same order and seed always give the same dinner.**
+7. **The same order and seed always give the same dinner,** whether it's served by `order` or by `takeout`.
 8. **film.svg plays the whole dinner,** with the very frames that are on the sheets.
 9. **Neither person is ever cut off by the frame.** In every frame of the walk and the double take, all of him, and all that he wears or carries, is inside it, with at least one pixel to spare at the top and at the sides. Only the cover and the hand that lifts it may leave their close-up.
+10. **A takeout plays the film.** Stacking the layers as the atlas says gives every frame of that dinner's film, pixel for pixel, but for flicker, scratches, dust and dark corners. No magenta shows.
+11. **The kitchen wastes nothing in a takeout.** Every frame of dish.ppm has exactly the charts' count of each gray, and nothing else but magenta.
+12. **The atlas is true of the saved sheets,** at every scale. Each frame that it names exists, and each box fits exactly.
 
 ## Other rules
-- A dish's name may be typed in any case, with spaces or hyphens. The menu doesn't give away what it becomes.
-- Naming a dish changes nothing else that the seed decides.
+- A dish's name may be typed in any case, with spaces or hyphens, and with “&” for “and”, even with no spaces around it. The menu doesn't give away what it becomes.
+- Naming a dish or a dignity changes nothing else that the seed decides. The dignity sets how the waiter walks and lifts the cover.
 - A seed is a whole number from 0 to 2^64 - 1.
 - Plating varies only the dish as it's ordered. A dish's result, and so its bill, is the same for every seed.
-- The film runs: the order, the reply, the walk twice, the cover, a pause on the dish, the transformation, the mischief three times, the double take, the last word and the two charts.
+- The film runs: the order, the reply, the walk twice, the cover, a pause on the dish, the transformation, the mischief three times, the double take, the last word, and then each dish's picture for ten frames, followed by its chart. That makes 300 frames.
+- Every squad in the march can be seen at scale 1, for every dish.
 - The diner's hat leaps clear of his head, and hangs whole in the air beside him until the double take ends.
+- A takeout's room, table and titles fill their frames. Its other sheets are cut-outs in the six food grays, with no scenery or fringe, and the diner is whole behind his dish.
+- A takeout is saved, printed and refused by the same rules as an order, which follow. Its atlas is saved last.
 - An order replaces the files of an earlier one in the same folder, and leaves other files alone.
 - Words in a dish stay upright and readable when it's drawn small.
 - An order prints nothing until all of its files are saved.
