@@ -61,6 +61,7 @@ test "an order is repeated wrongly, and its sheets are saved" with scenarios {
 test "each of these orders announces its dish, its muddle and its files" with scenarios {
   (order, seed, ordered, said) = each(
     ("peas and carrots", 11, "Peas and carrots", "Keys and parrots"),
+    ("peas & carrots", 1, "Peas and carrots", "Keys and parrots"),
     ("cake and rolls", 1, "Cake and rolls", "Rake and coals"),
     ("", 22, "Cake and rolls", "Rake and coals"),
     ("", 7, "Mixed nuts", "Nixed mutts"),

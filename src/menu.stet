@@ -35,9 +35,10 @@ pub table Dish     | course: Course | ordered: Str       | said: Str          | 
   cake_and_rolls   | :sweets        | "Cake and rolls"   | "Rake and coals"   | "I shall be raked over them, sir."
 }
 
-// Finds a dish by its name on the menu, whatever the case, and with hyphens or spaces.
+// Finds a dish by its name on the menu, in any case, with hyphens or spaces, and with "&" for
+// "and".
 pub fn find(name: Str) -> Dish? {
-  wanted = name.replace("-", " ").lower_ascii().words().list().join(" ")
+  wanted = name.replace("-", " ").replace("&", " and ").lower_ascii().words().list().join(" ")
   Dish.all.first_where(dish => dish.ordered.lower_ascii() == wanted)
 }
 

@@ -86,6 +86,7 @@ test "every dish is listed, and can be ordered by that name" {
   expect listing().lines().has("  {dish.ordered}")
   expect find(dish.ordered) == dish
   expect find(dish.ordered.upper_ascii().replace(" ", "-")) == dish
+  expect find(dish.ordered.replace(" and ", each(" & ", "&", "-&-"))) == dish
 }
 
 test "the menu doesn't give away what a dish becomes" {
@@ -96,3 +97,4 @@ test "the menu doesn't give away what a dish becomes" {
 expect find("PEAS-and  carrots ") == :peas_and_carrots
 expect find("keys and parrots") is none
 expect find("") is none
+expect find("&") is none and find("peas && carrots") is none and find("hot & dog") is none
