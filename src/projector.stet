@@ -22,7 +22,9 @@ fn running_order(reels: Reels) -> List<Shot> {
     played(reels.mischief.frames, times: 3),
     played(reels.double_take.frames),
     Shot { frames: cards[2], length: 24 },
+    Shot { frames: bill[..1], length: 10 },
     Shot { frames: bill[1..2], length: 15 },
+    Shot { frames: bill[2..3], length: 10 },
     Shot { frames: bill[3..], length: 15 },
   ]
 }

@@ -11,6 +11,7 @@ test "the film shows every shot for its length, and never cuts a loop short" {
   reels = studio.shoot(Dinner.new(1))
   shots = running_order(reels)
   expect shots.all(shot => shot.length % shot.frames.size == 0)
+  expect shots.sum(shot => shot.length) == 300
 
   text = svg(reels)
   expect text.count("<g transform") == shots.sum(shot => shot.frames.size)

@@ -23,7 +23,9 @@ def running_order():
         + shot("mischief", range(16), times=3)
         + shot("double-take", range(32))
         + shot("cards", range(8, 12), times=6)
+        + shot("bill", [0], times=10)
         + shot("bill", [1], times=15)
+        + shot("bill", [2], times=10)
         + shot("bill", [3], times=15)
     )
 
