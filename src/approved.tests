@@ -58,11 +58,11 @@ test "every dish looks as it did when it was approved" {
 
 // Every sheet from `waiter order --seed N`, flicker and all, in the order that they're saved.
 const approved_dinners: List<(u64, Text)> = [
-  (0, "d44838a9 e8f87d7f ad19d7d9 af23d2b4 b9f15f58 51ef7a6a 566d5c8e"),
-  (1, "f1d0e040 bbae1975 2f93fb1a 28f1aab6 171cd33f 2f9d1458 29c3453c"),
-  (12, "04c31941 fd4fac08 3db89e88 2ded2156 b9c46bd9 124a5fe4 f6c0a86c"),
-  (18, "a20a7127 7de5b27f abfc836e 5066d18a 18a99227 602d9365 298f04a9"),
-  (29, "c74bb947 8fe87e68 b80a0662 c41e3265 541e3f0b 38774e6c 1ea1c585"),
+  (0, "d44838a9 e8f87d7f ad19d7d9 17cc96e5 b9f15f58 51ef7a6a 566d5c8e"),
+  (1, "f1d0e040 bbae1975 2f93fb1a 81140814 171cd33f 2f9d1458 29c3453c"),
+  (12, "04c31941 fd4fac08 3db89e88 c7ed1ed8 b9c46bd9 124a5fe4 f6c0a86c"),
+  (18, "a20a7127 7de5b27f abfc836e 56fc8aeb 18a99227 602d9365 298f04a9"),
+  (29, "c74bb947 8fe87e68 b80a0662 bae365d5 541e3f0b 38774e6c 1ea1c585"),
 ]
 
 test "five whole dinners look as they did when they were approved" {

@@ -22,7 +22,8 @@ pub fn transformation(meal: Meal) -> List<Serving> {
 
 fn choreography(meal: Meal) -> List<Layout> {
   start = meal.ordered.layout()
-  march = List.filled_by(parade.steps + 1, step => parade.formation(start.size, step))
+  pale = meal.ordered.count(:silver) + meal.ordered.count(:pearl)
+  march = List.filled_by(parade.steps + 1, step => parade.formation(start.size, pale, step))
   trembling(start)
     + crossing(meal.ordered, start, march[0], fall_in_frames)
     + march[1..]
