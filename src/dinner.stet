@@ -16,11 +16,12 @@ pub data Dinner {
   diner: Diner,
 }
 
-// The seed orders if the diner doesn't. Either way, it decides the rest in the same way.
-pub fn Dinner.new(seed: u64, order: Dish? = none) -> Dinner {
+// The seed chooses the dish and the dignity, unless they're named. It draws them either way, so
+// that it decides the rest in the same way.
+pub fn Dinner.new(seed: u64, order: Dish? = none, dignity: Dignity? = none) -> Dinner {
   var rng = random.new(seed)
   suggestion = pick(Dish.all, edit rng)
-  Dinner {
+  var dinner = Dinner {
     seed,
     dish: order else suggestion,
     setting: PlaceSetting { cloth: pick(Cloth.all, edit rng), rim: pick(Rim.all, edit rng) },
@@ -41,6 +42,9 @@ pub fn Dinner.new(seed: u64, order: Dish? = none) -> Dinner {
       has_monocle: rng.chance(0.4),
     },
   }
+
+  if dignity is some(named) { dinner.waiter.dignity = named }
+  dinner
 }
 
 fn pick_face(edit rng: Rng) -> Face {
@@ -57,6 +61,12 @@ fn pick<T: Copy>(choices: [T], edit rng: Rng) -> T { choices[rng.below(choices.s
 
 test "naming the dish changes nothing else" (seed: u64, dish: Dish) {
   expect Dinner.new(seed, dish) == Dinner { ..Dinner.new(seed), dish }
+}
+
+test "naming the dignity changes nothing else" (seed: u64, dish: Dish?, dignity: Dignity) {
+  usual = Dinner.new(seed, dish)
+  expect Dinner.new(seed, dish, dignity)
+    == Dinner { ..usual, waiter: Waiter { ..usual.waiter, dignity } }
 }
 
 test "every dish gets ordered by some seed" {

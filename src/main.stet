@@ -7,6 +7,7 @@ import ./menu
 import ./projector
 import ./reels
 import ./sheet { Scale, Sheet }
+import ./waiter { Dignity }
 
 // Makes sprite sheets of a silent-film waiter who muddles your order.
 type Command =
@@ -14,21 +15,22 @@ type Command =
   | order(dish: List<Text>, Order)  // order a dish, or name none and let the seed choose
 
 data Order {
-  seed: u64?,        // decides the plating, the faces and the waiter's dignity (default: a new one)
-  out: cli.File?,    // the folder for the sheets (default: dinner)
+  seed: u64?,  // decides the plating, the faces and the waiter's dignity (default: a new one)
+  out: cli.File?,  // the folder for the sheets (default: dinner)
   scale: Scale = 2,  // how many times to enlarge each pixel
+  dignity: Dignity?,  // how the waiter walks and lifts the cover (default: as the seed decides)
 }
 
 Command is cli.Cli
 
 Order is cli.Cli {
-  seed as "-s --seed N", out as "-o --out FOLDER", scale as "--scale N"
+  seed as "-s --seed N", out as "-o --out FOLDER", scale as "--scale N", dignity as "--dignity"
 }
 
 fn take_order(words: [Text], order: Order) -> u8 {
-  // The dinner that's served is decided by the words and the seed alone.
+  // The dinner that's served is decided by the words, the seed and the dignity alone.
   claim before serve(dinner, _, scale) {
-    dinner == Dinner.new(order.seed else dinner.seed, menu.find(words.join(" ")))
+    dinner == Dinner.new(order.seed else dinner.seed, menu.find(words.join(" ")), order.dignity)
       and scale == order.scale
   }
 
@@ -40,7 +42,7 @@ fn take_order(words: [Text], order: Order) -> u8 {
     return io.report(2, "waiter: that's not on the menu, sir. Try `waiter menu`.")
   }
 
-  dinner = Dinner.new(order.seed else draw_seed(), dish)
+  dinner = Dinner.new(order.seed else draw_seed(), dish, order.dignity)
   folder: Path = order.out?.path() else "dinner"
   serve(dinner, folder, order.scale) catch e { return io.report(1, "waiter: {e}") }
   0

@@ -64,6 +64,7 @@ test "each of these orders announces its dish, its muddle and its files" with sc
     ("peas & carrots", 1, "Peas and carrots", "Keys and parrots"),
     ("cake and rolls", 1, "Cake and rolls", "Rake and coals"),
     ("", 22, "Cake and rolls", "Rake and coals"),
+    ("--dignity tipsy", 22, "Cake and rolls", "Rake and coals"),
     ("", 7, "Mixed nuts", "Nixed mutts"),
   )
 
@@ -141,6 +142,18 @@ test "a seed always orders the same dinner, and another seed a different one" wi
   })
 }
 
+test "a dignity changes the walk and the cover, and no other sheet" with scenarios {
+  with_tool(() => {
+    own = Dinner.new(5).waiter.dignity
+    usual = run_command("order --seed 5 --scale 1 --out usual")
+    for dignity in Dignity.all {
+      expect run_command("order --seed 5 --scale 1 --dignity {dignity.name}") == usual
+      changed = files_that_differ("usual", "dinner")
+      expect changed == if dignity == own { [] } else { ["walk.ppm", "cover.ppm", "film.svg"] }
+    }
+  })
+}
+
 fn printed_seed(stdout: Str) -> u64 {
   (_, some(rest)) = stdout.cut_text("(seed ") else panic("no seed was printed")
   rest.cut(')').0.to_u64() else panic("the seed isn't a number")
@@ -163,6 +176,9 @@ test "a bad order is refused, and nothing is saved" with scenarios {
       "order keys and parrots",
       "order --scale 0",
       "order --scale 9",
+      "order --dignity sober",
+      "order --dignity tip",
+      "order --dignity Tipsy",
       "order --seed=-1",
       "order --seed 18446744073709551616",
     ] {
