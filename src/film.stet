@@ -1,4 +1,4 @@
-// The camera: it takes scenes, and gives flickering frames.
+// The camera: it takes scenes, and gives flickering frames, or steady ones for a takeout.
 import random { Rng }
 import ./drawing { Drawing }
 import ./serving { Serving }
@@ -24,7 +24,13 @@ pub fn Scene.plus(take self, art: Drawing) -> Scene {
   self
 }
 
-pub type Frame { pub readonly grays: Grays }
+pub type Frame { pub readonly grays: Grays, is_cut_out: Bool = false }
+
+// What a cut-out holds wherever there's nothing. No shade is this dark.
+const blank: u8 = 0
+
+// Whether a pixel of this gray lets the layer behind show through.
+pub fn Frame.is_clear(self, gray: u8) -> Bool { @is_cut_out and gray == blank }
 
 // How many of the frame's pixels have exactly this shade's gray.
 pub spec fn Frame.count(self, shade: Shade) -> Int { @grays.count(gray => gray == shade.gray) }
@@ -98,6 +104,15 @@ pub fn shoot_food(scene: Scene, food: Serving, edit rng: Rng) -> Frame {
   }
 
   Frame { grays }
+}
+
+// The scene just as it is, with no flicker, scratches, dust or dark corners.
+pub fn still(scene: Scene) -> Frame { Frame { grays: scene.grays } }
+
+pub fn cut_out(art: Drawing) -> Frame { cut_out_food(Serving.of(sketch(art))) }
+
+pub fn cut_out_food(food: Serving) -> Frame {
+  Frame { grays: food.cells.map(held => held?.gray else blank), is_cut_out: true }
 }
 
 // Anything brighter than white burns out, as it does on film.

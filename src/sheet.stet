@@ -9,15 +9,18 @@ pub data Sheet { name: Text, columns: Int, frames: List<Frame> }
 // The side of the square that each pixel becomes. At 8, the largest sheet is 113 MB.
 pub type Scale = Int where 1 <= it <= 8
 
-// The gray at a point of the sheet, before it's enlarged.
-spec fn Sheet.gray_at(self, x: Int, y: Int) -> u8 {
+const magenta: [u8; 3] = [255, 0, 255]
+
+// The red, green or blue at a point of the sheet, before it's enlarged.
+spec fn Sheet.color_at(self, x: Int, y: Int, channel: Int) -> u8 {
   frame = @frames.get(y / 96 * @columns + x / 128) else return 0
-  frame.grays.get(y % 96 * 128 + x % 128) else 0
+  gray = frame.grays.get(y % 96 * 128 + x % 128) else 0
+  if not frame.is_clear(gray) { gray } else if channel == 1 { 0 } else { 255 }
 }
 
-// A row of the sheet, with each gray as `scale` pixels of three bytes.
+// A row of the sheet, with each point as `scale` pixels of three bytes.
 spec fn Sheet.enlarged_row(self, y: Int, scale: Scale) -> [u8] {
-  range_list(0, @columns * 128 * 3 * scale).map(byte => @gray_at(byte / (3 * scale), y))
+  range_list(0, @columns * 128 * 3 * scale).map(byte => @color_at(byte / (3 * scale), y, byte % 3))
 }
 
 // The first `count` lines of the picture, in which each row comes `scale` times.
@@ -52,7 +55,7 @@ fn Sheet.line(self, y: Size, scale: Scale) -> List<u8> {
 
   var line = List<u8>()
   for column, frame in @frames[y / stage.height * @columns..][..@columns] {
-    invariant every byte, held in line { held == @gray_at(byte / (3 * scale), y) }
+    invariant every byte, held in line { held == @color_at(byte / (3 * scale), y, byte % 3) }
 
     for x, gray in frame.grays[y % stage.height * stage.width..][..stage.width] {
       invariant line.size == (column * 128 + x) * 3 * scale
@@ -61,7 +64,11 @@ fn Sheet.line(self, y: Size, scale: Scale) -> List<u8> {
         byte / (3 * scale) == column * 128 + x
       }
 
-      line.grow_by(3 * scale, gray)
+      if frame.is_clear(gray) {
+        for _ in 0..scale { line.extend(magenta) }
+      } else {
+        line.grow_by(3 * scale, gray)
+      }
     }
   }
 

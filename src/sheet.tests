@@ -1,4 +1,5 @@
 import random
+import ./drawing { dots, group }
 import ./film { Scene }
 
 test "each pixel of each frame is in its place on the sheet" {
@@ -16,5 +17,25 @@ test "each pixel of each frame is in its place on the sheet" {
     x = index / 3 % (384 * scale) / scale
     y = index / 3 / (384 * scale) / scale
     expect byte == frames[y / 96 * 3 + x / 128].grays[y % 96 * 128 + x % 128]
+  }
+}
+
+test "a cut-out is on magenta, and a still has none, even where it's black" {
+  scale = each(1, 3)
+  frames = [
+    film.cut_out(group([dots("0,0", :ink), dots("127,95", :pearl)])),
+    film.still(Scene.painted((x, _) => u8(x))),
+  ]
+
+  picture = Sheet { name: "test", columns: 2, frames }.ppm(scale)
+  for index, pixel in picture.last_items(3 * 256 * 96 * scale * scale).chunks(3) {
+    wanted: [u8; 3] = match (index % (256 * scale) / scale, index / (256 * scale) / scale) {
+      (0, 0) => [21; 3]
+      (127, 95) => [247; 3]
+      (x, _) if x >= 128 => [u8(x - 128); 3]
+      else => [255, 0, 255]
+    }
+
+    expect pixel == wanted
   }
 }
