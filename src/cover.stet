@@ -11,12 +11,15 @@ import ./waiter { Dignity }
 const smooth_lift = [0.0, 0, 1, 3, 6, 10, 15, 21, 28, 36, 45, 55, 66, 78, 92, 120]
 const fumbled_lift = [0.0, 0, 5, 13, 17, 8, 0, 2, 0, 8, 20, 35, 52, 70, 90, 120]
 
+// How many frames it takes to come off.
+pub const length = smooth_lift.size
+
 // Returns each frame's scenery, and the food that can be seen in it.
 pub fn unveiling(table: Scene, food: Serving, dignity: Dignity) -> List<(Scene, Serving)> {
   claim result.size == 16
   claim every frame, moment in result { moment.0 == table.plus(lifted(dignity, frame)) }
 
-  List.filled_by(smooth_lift.size, frame => {
+  List.filled_by(length, frame => {
     cover = lifted(dignity, frame)
     (table.plus(cover), seen_below(sketch(cover), food))
   })

@@ -31,19 +31,22 @@ fn pose_in_each_frame() -> List<Pose> { Pose.all.flat_map(pose => List.filled(po
 
 // The dish misbehaves beside him throughout.
 pub fn Diner.double_take(self, dish: Dish, setting: PlaceSetting) -> List<Scene> {
-  poses = pose_in_each_frame()
+  acting = @acting()
   room = setting.wide_scene()
-  List.filled_by(poses.size, step => {
-    now = Beat { step }
-    room.plus(group([
-      @figure(poses[step], now),
-      plate_beside_him(dish, now),
-      lettered(poses[step].thought, :pearl).at(66, 18),
-    ]))
+  List.filled_by(acting.size, step => {
+    room.plus(acting[step]).plus(plate_beside_him(dish, Beat { step }))
   })
 }
 
-fn plate_beside_him(dish: Dish, now: Beat) -> Drawing {
+// Him and his thoughts, in each frame of the double take.
+pub fn Diner.acting(self) -> List<Drawing> {
+  poses = pose_in_each_frame()
+  List.filled_by(poses.size, step => {
+    group([@figure(poses[step], Beat { step }), lettered(poses[step].thought, :pearl).at(66, 18)])
+  })
+}
+
+pub fn plate_beside_him(dish: Dish, now: Beat) -> Drawing {
   plate = group([oval(0, 0, 31, 8, :pearl), oval(0, 0, 25, 5, :silver).flat()])
   group([plate, dishes.as_said(dish, now).scaled(0.56)]).at(94, 84)
 }

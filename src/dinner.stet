@@ -47,6 +47,9 @@ pub fn Dinner.new(seed: u64, order: Dish? = none, dignity: Dignity? = none) -> D
   dinner
 }
 
+// Scatters the crumbs, and then flickers the film.
+pub fn Dinner.luck(self) -> Rng { random.stream(@seed, 1) }
+
 fn pick_face(edit rng: Rng) -> Face {
   Face {
     hair: pick(Hair.all, edit rng),

@@ -60,7 +60,7 @@ pub fn shoot(dinner: Dinner) -> Reels {
     frame.shows(dinner.waiter.walking(Beat { step }))
   }
 
-  var rng = random.stream(dinner.seed, 1)
+  var rng = dinner.luck()
   table = dinner.setting.scene()
   meal = kitchen.prepare(dinner.dish, dinner.plating, edit rng)
   mischief = beat.all().map(now => kitchen.as_said(dinner.dish, now))

@@ -19,8 +19,10 @@ const pace = 3
 const room_period = pace * beat.length
 const floor = 78
 
-pub fn Waiter.walking(self, now: Beat) -> Scene {
-  Scene.painted((x, y) => room((x + pace * now.step) % room_period, y)).plus(@figure(now))
+pub fn Waiter.walking(self, now: Beat) -> Scene { dining_room(now).plus(@figure(now)) }
+
+pub fn dining_room(now: Beat) -> Scene {
+  Scene.painted((x, y) => room((x + pace * now.step) % room_period, y))
 }
 
 fn room(x: Int, y: Int) -> u8 {
@@ -40,7 +42,7 @@ fn room(x: Int, y: Int) -> u8 {
 }
 
 // All of him and all that he carries, in his place on the stage.
-fn Waiter.figure(self, now: Beat) -> Drawing {
+pub fn Waiter.figure(self, now: Beat) -> Drawing {
   dignity = @dignity
   hip = -26 - (dignity.bounce * now.hop(2)).round()
   lean = dignity.lean + dignity.sway * now.wave()

@@ -1,0 +1,61 @@
+// Packs a dinner as the layers of its film, so that a game can use each by itself.
+import ./beat
+import ./bill { bill }
+import ./cards
+import ./cover { unveiling }
+import ./diner { plate_beside_him }
+import ./dinner { Dinner }
+import ./film { Frame }
+import ./kitchen { Meal }
+import ./sheet { Sheet }
+import ./transformation { transformation }
+import ./waiter { dining_room }
+
+// The sheets of a takeout, in the order that they're saved.
+pub table Sprite | label: Str  | loops: Bool {
+  room           | "room"      | true
+  table          | "table"     | false
+  titles         | "titles"    | false
+  waiter         | "waiter"    | true
+  cloche         | "cloche"    | false
+  unveiled       | "unveiled"  | false
+  dish           | "dish"      | false
+  result         | "result"    | true
+  diner          | "diner"     | false
+  side_dish      | "side-dish" | true
+}
+
+const most_columns = 8
+
+// Returns a sheet for each of `Sprite.all`.
+pub fn pack(dinner: Dinner) -> List<Sheet> {
+  var rng = dinner.luck()
+  meal = kitchen.prepare(dinner.dish, dinner.plating, edit rng)
+  Sprite.all.map(sprite => {
+    frames = frames_of(sprite, dinner, meal)
+    Sheet { name: sprite.label, columns: min(frames.size, most_columns), frames }
+  })
+}
+
+fn frames_of(sprite: Sprite, dinner: Dinner, meal: Meal) -> List<Frame> {
+  (dish, dignity) = (dinner.dish, dinner.waiter.dignity)
+  match sprite {
+    :room => beat.all().map(now => film.still(dining_room(now)))
+    :table => [film.still(dinner.setting.scene()), film.still(dinner.setting.wide_scene())]
+    :titles => [
+      film.still(cards.card(cards.diners_order(dish))),
+      film.still(cards.card(cards.waiters_reply(dish))),
+      film.still(cards.card(cards.last_word(dish))),
+      film.still(bill(dish.ordered, "before", meal.ordered)),
+      film.still(bill(dish.said, "after", meal.said)),
+    ]
+    :waiter => beat.all().map(now => film.cut_out(dinner.waiter.figure(now)))
+    :cloche => List.filled_by(cover.length, frame => film.cut_out(cover.lifted(dignity, frame)))
+    :unveiled => unveiling(dinner.setting.scene(), meal.ordered, dignity)
+      .map(((_, seen)) => film.cut_out_food(seen))
+    :dish => transformation(meal).map(food => film.cut_out_food(food))
+    :result => beat.all().map(now => film.cut_out_food(kitchen.as_said(dish, now)))
+    :diner => dinner.diner.acting().map(art => film.cut_out(art))
+    :side_dish => beat.all().map(now => film.cut_out(plate_beside_him(dish, now)))
+  }
+}
