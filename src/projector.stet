@@ -2,44 +2,20 @@
 // Only numbers go into the markup, so nothing needs escaping.
 import ./film { Frame }
 import ./reels { Reels }
+import ./running_order { Shot, frames_per_second }
 import ./stage
-
-const frames_per_second = 10
-
-// Plays `frames` in a loop for `length` frames.
-data Shot { frames: List<Frame>, length: Int }
-
-fn running_order(reels: Reels) -> List<Shot> {
-  cards = reels.cards.frames.chunks(reels.cards.columns).list()
-  bill = reels.bill.frames
-  [
-    Shot { frames: cards[0], length: 20 },
-    Shot { frames: cards[1], length: 20 },
-    played(reels.walk.frames, times: 2),
-    played(reels.cover.frames),
-    Shot { frames: bill[..1], length: 10 },
-    played(reels.transformation.frames),
-    played(reels.mischief.frames, times: 3),
-    played(reels.double_take.frames),
-    Shot { frames: cards[2], length: 24 },
-    Shot { frames: bill[..1], length: 10 },
-    Shot { frames: bill[1..2], length: 15 },
-    Shot { frames: bill[2..3], length: 10 },
-    Shot { frames: bill[3..], length: 15 },
-  ]
-}
-
-fn played(frames: [Frame], times: Int = 1) -> Shot { Shot { frames, length: times * frames.size } }
 
 // The frames are stacked in a strip, which jumps past the window as film does past a gate.
 pub fn svg(reels: Reels) -> Text {
   var strip = List<Text>(), jumps = List<Text>()
-  for shot in running_order(reels) {
+  for shot in Shot.all {
     for tick in 0..shot.length {
-      jumps.push("0 {-(strip.size + tick % shot.frames.size) * stage.height}")
+      jumps.push("0 {-(strip.size + tick % shot.count) * stage.height}")
     }
 
-    for frame in shot.frames { strip.push(picture(frame, strip.size * stage.height)) }
+    for frame in reels.frames(shot.reel)[shot.first..][..shot.count] {
+      strip.push(picture(frame, strip.size * stage.height))
+    }
   }
 
   """

@@ -8,6 +8,7 @@ import ./dinner { Dinner }
 import ./film { Frame, Scene }
 import ./kitchen { Meal }
 import ./menu { Dish }
+import ./running_order { Reel }
 import ./serving { Serving }
 import ./shade { Shade }
 import ./sheet { Sheet }
@@ -26,6 +27,18 @@ pub data Reels {
 
 pub fn Reels.sheets(self) -> List<Sheet> {
   [@cards, @walk, @cover, @transformation, @mischief, @double_take, @bill]
+}
+
+pub fn Reels.frames(self, reel: Reel) -> [Frame] {
+  match reel {
+    :cards => @cards.frames
+    :walk => @walk.frames
+    :cover => @cover.frames
+    :transformation => @transformation.frames
+    :mischief => @mischief.frames
+    :double_take => @double_take.frames
+    :bill => @bill.frames
+  }
 }
 
 pub fn shoot(dinner: Dinner) -> Reels {
