@@ -147,7 +147,7 @@ fn bill_sheet(dish: Dish, table: Scene, meal: Meal, edit rng: Rng) -> Sheet {
 }
 
 // A card is still, but it takes a few frames to flicker.
-const frames_per_card = 4
+pub const frames_per_card = 4
 
 fn cards_sheet(dish: Dish, edit rng: Rng) -> Sheet {
   speeches = [cards.diners_order(dish), cards.waiters_reply(dish), cards.last_word(dish)]

@@ -7,6 +7,8 @@ import ./diner { plate_beside_him }
 import ./dinner { Dinner }
 import ./film { Frame }
 import ./kitchen { Meal }
+import ./reels
+import ./running_order { Reel }
 import ./sheet { Sheet }
 import ./transformation { transformation }
 import ./waiter { dining_room }
@@ -58,4 +60,25 @@ fn frames_of(sprite: Sprite, dinner: Dinner, meal: Meal) -> List<Frame> {
     :diner => dinner.diner.acting().map(art => film.cut_out(art))
     :side_dish => beat.all().map(now => film.cut_out(plate_beside_him(dish, now)))
   }
+}
+
+// The sprites that make up a frame of a reel, from back to front, each with a frame of its own.
+pub fn layers(reel: Reel, frame: Int) -> List<(Sprite, Int)> {
+  match reel {
+    :cards => [(:titles, frame / reels.frames_per_card)]
+    :walk => [(:room, frame), (:waiter, frame)]
+    :cover => [(:table, 0), (:cloche, frame), (:unveiled, frame)]
+    :transformation => [(:table, 0), (:dish, frame)]
+    :mischief => [(:table, 0), (:result, frame)]
+    :double_take => [(:table, 1), (:diner, frame), (:side_dish, frame % beat.length)]
+    :bill => bill_layers(frame)
+  }
+}
+
+table bill_layers(frame: Int) -> List<(Sprite, Int)> {
+  0    => [(:table, 0), (:dish, 0)]
+  1    => [(:titles, 3)]
+  2    => [(:table, 0), (:result, 0)]
+  3    => [(:titles, 4)]
+  else => panic("the bill has four frames")
 }

@@ -1,7 +1,9 @@
+import ./film { Scene }
 import ./menu { Dish }
 import ./reading
 import ./shade { Shade }
 import ./stage
+import ./waiter { Dignity }
 
 fn shown_in(frame: Frame) -> List<u8> { frame.grays.filter(gray => not frame.is_clear(gray)) }
 
@@ -39,4 +41,37 @@ test "the diner is whole, whichever dish hides him" {
   one = pack(Dinner.new(11, :peas_and_carrots))[Int(Sprite.diner)]
   other = pack(Dinner.new(11, :wings_and_kale))[Int(Sprite.diner)]
   expect every index, frame in one.frames { frame.grays == other.frames[index].grays }
+}
+
+// The layers as a game would draw them, and the cells in which the top one is food in close-up.
+fn stacked(sheets: [Sheet], stack: [(Sprite, Int)]) -> (Scene, List<Bool>) {
+  var grays = List<u8?>.filled(stage.area, none), is_food = List.filled(stage.area, false)
+  for (sprite, index) in stack {
+    frame = sheets[Int(sprite)].frames[index]
+    for cell, gray in frame.grays {
+      if frame.is_clear(gray) { continue }
+      grays[cell] = gray
+      is_food[cell] = sprite is :unveiled | :dish | :result
+    }
+  }
+
+  (Scene.painted((x, y) => grays[y * stage.width + x] else panic("no magenta shows")), is_food)
+}
+
+// Each stack is given the very flicker that the film had, so that not one pixel may differ.
+test "the layers of every frame stack up to that frame of the film" {
+  dish = each(Dish.all)
+  dinner = Dinner.new(u64(200 + Int(dish)), dish, Dignity.all[Int(dish) % Dignity.all.size])
+  (sheets, footage) = (pack(dinner), reels.shoot(dinner))
+  var rng = dinner.luck()
+  _ = kitchen.prepare(dish, dinner.plating, edit rng)
+  for reel in Reel.all {
+    for index, wanted in footage.frames(reel) {
+      (scene, is_food) = stacked(sheets, layers(reel, index))
+      flickering = film.shoot(scene, edit rng)
+      expect every cell, gray in wanted.grays {
+        gray == if is_food[cell] { scene.grays[cell] } else { flickering.grays[cell] }
+      }
+    }
+  }
 }
