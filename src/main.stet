@@ -1,22 +1,25 @@
 // The command line. Only this module reaches the outside world.
 import cli
 import io
+import ./atlas
 import ./cards
 import ./dinner { Dinner }
 import ./menu
 import ./projector
 import ./reels
 import ./sheet { Scale, Sheet }
+import ./takeout
 import ./waiter { Dignity }
 
 // Makes sprite sheets of a silent-film waiter who muddles your order.
 type Command =
-  | menu                            // list the dishes
-  | order(dish: List<Text>, Order)  // order a dish, or name none and let the seed choose
+  | menu                              // list the dishes
+  | order(dish: List<Text>, Order)    // order a dish, or name none and let the seed choose
+  | takeout(dish: List<Text>, Order)  // order a dish as cut-out sprites, with an atlas for a game
 
 data Order {
   seed: u64?,  // decides the plating, the faces and the waiter's dignity (default: a new one)
-  out: cli.File?,  // the folder for the sheets (default: dinner)
+  out: cli.File?,  // the folder for the sheets (default: dinner, or takeout for a takeout)
   scale: Scale = 2,  // how many times to enlarge each pixel
   dignity: Dignity?,  // how the waiter walks and lifts the cover (default: as the seed decides)
 }
@@ -27,15 +30,20 @@ Order is cli.Cli {
   seed as "-s --seed N", out as "-o --out FOLDER", scale as "--scale N", dignity as "--dignity"
 }
 
-fn take_order(words: [Text], order: Order) -> u8 {
+type Service = at_table | to_go
+
+fn take_order(words: [Text], order: Order, service: Service) -> u8 {
   // The dinner that's served is decided by the words, the seed and the dignity alone.
   claim before serve(dinner, _, scale) {
-    dinner == Dinner.new(order.seed else dinner.seed, menu.find(words.join(" ")), order.dignity)
-      and scale == order.scale
+    service == :at_table and is_as_ordered(dinner, words, order) and scale == order.scale
+  }
+
+  claim before hand_over(dinner, _, scale) {
+    service == :to_go and is_as_ordered(dinner, words, order) and scale == order.scale
   }
 
   claim if order.seed is not none { draw_seed never called }
-  claim if result == 0 { serve returned _ }
+  claim if result == 0 { serve returned _ or hand_over returned _ }
 
   dish = menu.find(words.join(" "))
   if dish is none and not words.is_empty() {
@@ -43,9 +51,20 @@ fn take_order(words: [Text], order: Order) -> u8 {
   }
 
   dinner = Dinner.new(order.seed else draw_seed(), dish, order.dignity)
-  folder: Path = order.out?.path() else "dinner"
-  serve(dinner, folder, order.scale) catch e { return io.report(1, "waiter: {e}") }
+  {
+    match service {
+      :at_table => serve(dinner, order.out?.path() else "dinner", order.scale)
+      :to_go => hand_over(dinner, order.out?.path() else "takeout", order.scale)
+    }
+  } catch e {
+    return io.report(1, "waiter: {e}")
+  }
+
   0
+}
+
+spec fn is_as_ordered(dinner: Dinner, words: [Text], order: Order) -> Bool {
+  dinner == Dinner.new(order.seed else dinner.seed, menu.find(words.join(" ")), order.dignity)
 }
 
 fn draw_seed() -> u64 { u64(Random.below(1_000_000)) }
@@ -82,6 +101,44 @@ fn serve(dinner: Dinner, folder: Path, scale: Scale) uses files, Console {
 
   io.save("{folder}/film.svg", projector.svg(footage), durable: false)
   announce(dinner, sheets)
+  Console.print("  film.svg: all of it, to play in a browser")
+}
+
+// It may not use Random or Clock either.
+fn hand_over(dinner: Dinner, folder: Path, scale: Scale) uses files, Console {
+  // It saves nothing but this dinner's sprites and their atlas.
+  claim before io.save(_, saved, _) {
+    any takeout.pack(packed) returned sprites {
+      packed == dinner
+        and (sprites.any(sheet => saved == sheet.ppm(scale))
+          or saved == atlas.text(dinner, sprites, scale).bytes)
+    }
+  }
+
+  // If it succeeds, it has saved every one of them.
+  claim if succeeds {
+    any takeout.pack(_) returned sprites {
+      every sheet in sprites {
+        any io.save(_, saved, _) returned _ { saved == sheet.ppm(scale) }
+      }
+        and any io.save(_, saved, _) returned _ {
+          saved == atlas.text(dinner, sprites, scale).bytes
+        }
+    }
+  }
+
+  claim before io.save(_, _, _) { Console.print never called }
+  claim never uses files except [io.make_folders, io.save]
+
+  io.make_folders(folder)
+  sheets = takeout.pack(dinner)
+  for sheet in sheets {
+    io.save("{folder}/{sheet.name}.ppm", sheet.ppm(scale), durable: false)
+  }
+
+  io.save("{folder}/atlas.json", atlas.text(dinner, sheets, scale), durable: false)
+  announce(dinner, sheets)
+  Console.print("  atlas.json: where everything is, and when")
 }
 
 fn announce(dinner: Dinner, sheets: [Sheet]) {
@@ -90,8 +147,6 @@ fn announce(dinner: Dinner, sheets: [Sheet]) {
   for sheet in sheets {
     Console.print("  {sheet.name}.ppm: {sheet.frames.size} frames, {sheet.columns} to a row")
   }
-
-  Console.print("  film.svg: all of it, to play in a browser")
 }
 
 fn main() -> u8 {
@@ -109,6 +164,7 @@ fn main() -> u8 {
       Console.print(menu.listing().trim_end())
       0
     }
-    :order(words, order) => take_order(words, order)
+    :order(words, order) => take_order(words, order, :at_table)
+    :takeout(words, order) => take_order(words, order, :to_go)
   }
 }

@@ -250,3 +250,96 @@ test "a folder that can't be made is reported" with scenarios {
     expect refused.exit_code == 1 and refused.stderr.contains("taken")
   })
 }
+
+const takeout_names = [
+  "room.ppm", "table.ppm", "titles.ppm", "waiter.ppm", "cloche.ppm", "unveiled.ppm", "dish.ppm",
+  "result.ppm", "diner.ppm", "side-dish.ppm", "atlas.json",
+]
+
+fn takeout_in(folder: Str) -> List<Str> {
+  takeout_names.filter(name => scenarios.read_file_bytes("{folder}/{name}") is not none)
+}
+
+fn takeouts_differ_in(one: Str, other: Str) -> List<Str> {
+  takeout_names.filter(name => saved("{one}/{name}") != saved("{other}/{name}"))
+}
+
+test "each of these takeouts announces its dish, its muddle and its files" with scenarios {
+  (arguments, folder, seed, ordered, said) = each(
+    ("peas and carrots --scale 1", "takeout", "11", "Peas and carrots", "Keys and parrots"),
+    ("--scale 3 --out game/art", "game/art", "7", "Mixed nuts", "Nixed mutts"),
+    (
+      "'Cake & Rolls' --dignity ruined --scale 1",
+      "takeout",
+      "18446744073709551615",
+      "Cake and rolls",
+      "Rake and coals",
+    ),
+  )
+
+  with_tool(() => {
+    served = run_command("takeout {arguments} --seed {seed}")
+    expect served.exit_code == 0
+    expect served.stdout == """
+      “{ordered}, please.” (seed {seed})
+      “{said}, very good.”
+        room.ppm: 16 frames, 8 to a row
+        table.ppm: 2 frames, 2 to a row
+        titles.ppm: 5 frames, 5 to a row
+        waiter.ppm: 16 frames, 8 to a row
+        cloche.ppm: 16 frames, 8 to a row
+        unveiled.ppm: 16 frames, 8 to a row
+        dish.ppm: 48 frames, 8 to a row
+        result.ppm: 16 frames, 8 to a row
+        diner.ppm: 32 frames, 8 to a row
+        side-dish.ppm: 16 frames, 8 to a row
+        atlas.json: where everything is, and when
+
+      """
+    expect takeout_in(folder) == takeout_names and saved_names() == []
+  })
+}
+
+test "a bad takeout is refused, and nothing is saved" with scenarios {
+  (arguments, complaint) = each(
+    ("hot dog --seed 2 --dignity sober", "dignity"),
+    ("keys and parrots --seed 2", "menu"),
+    ("--scale 9", "scale"),
+  )
+
+  with_tool(() => {
+    refused = run_command("takeout {arguments}")
+    expect refused.exit_code == 2 and refused.stdout == "" and refused.stderr.contains(complaint)
+    expect takeout_in("takeout") == []
+  })
+}
+
+test "an atlas that can't be saved is reported, and the sheets before it stay" with scenarios {
+  with_tool(() => {
+    scenarios.write_file("takeout/atlas.json/keep.txt", "A folder is in the way.\n")
+    refused = run_command("takeout hot dog --seed 2 --scale 1")
+    expect refused.exit_code == 1 and refused.stdout == "" and refused.stderr.contains("atlas.json")
+    expect takeout_in("takeout") == takeout_names[..10]
+  })
+}
+
+test "a takeout's printed seed orders it again, in place of an earlier one" with scenarios {
+  with_tool(() => {
+    expect run_command("takeout --seed 1").exit_code == 0
+    expect saved("takeout/table.ppm").starts_with("P6\n512 192\n255\n")  // The usual scale is 2.
+    scenarios.write_file("takeout/tip.txt", "a shilling")
+    first = run_command("takeout --scale 1 --out fresh")
+    expect run_command("takeout --seed {printed_seed(first.stdout)} --scale 1") == first
+    expect takeouts_differ_in("takeout", "fresh") == []
+    expect scenarios.read_file("takeout/tip.txt") == "a shilling"
+  })
+}
+
+test "a takeout's dignity changes the waiter and his cover, and no other sheet" with scenarios {
+  with_tool(() => {
+    expect run_command("takeout --seed 5 --scale 1 --dignity impeccable --out sober").exit_code == 0
+    expect run_command("takeout --seed 5 --scale 1 --dignity tipsy").exit_code == 0
+    expect takeouts_differ_in("takeout", "sober")
+      == ["waiter.ppm", "cloche.ppm", "unveiled.ppm", "atlas.json"]
+  })
+}
