@@ -7,13 +7,20 @@ import subprocess
 
 from sheets import waiter
 
-waiter("order", "--seed", "1")
-waiter("order", "--seed", "2", "--out", "wanted")
 
-reader, writer = os.pipe()
-os.close(reader)
-cut_off = subprocess.run([os.environ["PROGRAM"], "order", "--seed", "2"], stdout=writer)
-assert cut_off.returncode == -signal.SIGPIPE, cut_off.returncode
+def check_saved_whole(command, folder, file_count):
+    wanted = f"wanted-{folder}"
+    waiter(command, "--seed", "1")
+    waiter(command, "--seed", "2", "--out", wanted)
 
-same, stale, missing = filecmp.cmpfiles("dinner", "wanted", os.listdir("wanted"), shallow=False)
-assert len(same) == 8, f"left from the earlier dinner: {sorted(stale)}, missing: {missing}"
+    reader, writer = os.pipe()
+    os.close(reader)
+    cut_off = subprocess.run([os.environ["PROGRAM"], command, "--seed", "2"], stdout=writer)
+    assert cut_off.returncode == -signal.SIGPIPE, cut_off.returncode
+
+    same, stale, missing = filecmp.cmpfiles(folder, wanted, os.listdir(wanted), shallow=False)
+    assert len(same) == file_count, f"left from the earlier dinner: {sorted(stale)}, missing: {missing}"
+
+
+check_saved_whole("order", "dinner", 8)
+check_saved_whole("takeout", "takeout", 11)

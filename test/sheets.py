@@ -21,18 +21,27 @@ def order(dish, seed, scale=1):
     return {name: read_frames(name, scale) for name in LAYOUTS}
 
 
-def read_frames(name, scale):
-    with open(f"dinner/{name}.ppm", "rb") as file:
+def read_ppm(path):
+    with open(path, "rb") as file:
         magic, size, depth, pixels = file.read().split(b"\n", 3)
     width, height = map(int, size.split())
     assert (magic, depth, len(pixels)) == (b"P6", b"255", 3 * width * height)
+    return width, height, pixels
+
+
+def read_frames(name, scale):
+    width, height, pixels = read_ppm(f"dinner/{name}.ppm")
     grays = pixels[0::3]
     assert grays == pixels[1::3] == pixels[2::3], "a pixel isn't gray"
     across, down = WIDTH * scale, HEIGHT * scale
     frames, columns = LAYOUTS[name]
     assert (width, height) == (columns * across, frames // columns * down), f"{name} is off its grid"
+    return cut_into_frames(grays, width, across, down)
+
+
+def cut_into_frames(grays, width, across, down):
     return [
         b"".join(grays[y * width + left : y * width + left + across] for y in range(top, top + down))
-        for top in range(0, height, down)
+        for top in range(0, len(grays) // width, down)
         for left in range(0, width, across)
     ]

@@ -83,6 +83,7 @@ def check_film(dish, seed):
     assert len(shown) == len(wanted), f"{dish}: the film lasts {len(shown) / 10} s"
 
 
-check_film("peas and carrots", 7)
-check_film("hot dog", 0)
-check_film("mug of juice", 2**64 - 1)
+if __name__ == "__main__":
+    check_film("peas and carrots", 7)
+    check_film("hot dog", 0)
+    check_film("mug of juice", 2**64 - 1)
