@@ -53,10 +53,36 @@ fn entry(sheet: Sheet, loops: Bool, scale: Scale) -> Entry {
   Entry { file: "{sheet.name}.ppm", columns: sheet.columns, loops, boxes }
 }
 
+// The frame shows something at a column and a row that pass `is_at`.
+spec fn shows_any(frame: Frame, is_at: fn(Int, Int) -> Bool) -> Bool {
+  any cell, gray in frame.grays { not frame.is_clear(gray) and is_at(cell % 128, cell / 128) }
+}
+
 // The smallest box that holds all that the frame shows, in saved pixels.
 fn box_around(frame: Frame, scale: Scale) -> Bounds? {
+  claim (result is none) == not shows_any(frame, (_, _) => true)
+
+  // Nothing shows outside the box, and something touches each of its sides.
+  claim if result is some((x, y, width, height)) {
+    not shows_any(frame, (column, _) => column * scale < x or (column + 1) * scale > x + width)
+      and not shows_any(frame, (_, row) => row * scale < y or (row + 1) * scale > y + height)
+      and shows_any(frame, (column, _) => column * scale == x)
+      and shows_any(frame, (column, _) => (column + 1) * scale == x + width)
+      and shows_any(frame, (_, row) => row * scale == y)
+      and shows_any(frame, (_, row) => (row + 1) * scale == y + height)
+  }
+
   var left = stage.width, top = stage.height, right = 0, bottom = 0
   for cell, gray in frame.grays {
+    invariant if right == 0 {
+      left == stage.width and top == stage.height and bottom == 0
+    } else {
+      shows_any(frame, (column, _) => column == left)
+        and shows_any(frame, (column, _) => column + 1 == right)
+        and shows_any(frame, (_, row) => row == top)
+        and shows_any(frame, (_, row) => row + 1 == bottom)
+    }
+
     if frame.is_clear(gray) { continue }
     left = min(left, stage.column(cell))
     top = min(top, stage.row(cell))

@@ -42,6 +42,11 @@ pub spec fn Frame.serves(self, food: Serving) -> Bool {
   }
 }
 
+// Each of the frame's pixels is either in one of the six shades or clear, and never both.
+pub spec fn Frame.has_only_shades(self) -> Bool {
+  every gray in @grays { @is_clear(gray) == not is_food(gray) }
+}
+
 // Wherever there's no food, the frame has the scene's own pixel, but for seven specks of dust.
 pub spec fn Frame.is_set_in(self, scene: Scene) -> Bool {
   range_list(0, stage.area).count(cell => {
@@ -112,6 +117,9 @@ pub fn still(scene: Scene) -> Frame { Frame { grays: scene.grays } }
 pub fn cut_out(art: Drawing) -> Frame { cut_out_food(Serving.of(sketch(art))) }
 
 pub fn cut_out_food(food: Serving) -> Frame {
+  claim every shade: Shade { result.count(shade) == food.count(shade) }
+  claim result.has_only_shades()
+
   Frame { grays: food.cells.map(held => held?.gray else blank), is_cut_out: true }
 }
 

@@ -9,6 +9,7 @@ import ./film { Frame }
 import ./kitchen { Meal }
 import ./reels
 import ./running_order { Reel }
+import ./shade { Shade }
 import ./sheet { Sheet }
 import ./transformation { transformation }
 import ./waiter { dining_room }
@@ -31,6 +32,15 @@ const most_columns = 8
 
 // Returns a sheet for each of `Sprite.all`.
 pub fn pack(dinner: Dinner) -> List<Sheet> {
+  // The kitchen wastes nothing: each frame of the dish has the result's count of each gray, and
+  // nothing else.
+  claim result.size == 10 and result[Int(Sprite.dish)].frames.size == 48
+  claim every frame in result[Int(Sprite.dish)].frames {
+    frame.has_only_shades() and every shade: Shade {
+      frame.count(shade) == kitchen.as_said(dinner.dish, beat.first).count(shade)
+    }
+  }
+
   var rng = dinner.luck()
   meal = kitchen.prepare(dinner.dish, dinner.plating, edit rng)
   Sprite.all.map(sprite => {
@@ -40,6 +50,13 @@ pub fn pack(dinner: Dinner) -> List<Sheet> {
 }
 
 fn frames_of(sprite: Sprite, dinner: Dinner, meal: Meal) -> List<Frame> {
+  claim if sprite == :dish {
+    result.size == 48 and every frame in result {
+      frame.has_only_shades()
+        and every shade: Shade { frame.count(shade) == meal.ordered.count(shade) }
+    }
+  }
+
   (dish, dignity) = (dinner.dish, dinner.waiter.dignity)
   match sprite {
     :room => beat.all().map(now => film.still(dining_room(now)))
