@@ -20,9 +20,10 @@
 - A seed is a whole number from 0 to 2^64 - 1.
 - Plating varies only the dish as it's ordered. A dish's result, and so its bill, is the same for every seed.
 - The film runs: the order, the reply, the walk twice, the cover, a pause on the dish, the transformation, the mischief three times, the double take, the last word, and then each dish's picture for ten frames, followed by its chart. That makes 300 frames.
-- Every squad in the march can be seen at scale 1, for every dish.
+- Every squad in the march can be seen at scale 1, for every dish. The pale squads march along the table's far edge, against the curtain, and the darker ones on the plate.
 - The diner's hat leaps clear of his head, and hangs whole in the air beside him until the double take ends.
 - A takeout's room, table and titles fill their frames. Its other sheets are cut-outs in the six food grays, with no scenery or fringe, and the diner is whole behind his dish.
+- The atlas's film lists a layer even where its frame is empty, as the food's is before the cover rises.
 - A takeout is saved, printed and refused by the same rules as an order, which follow. Its atlas is saved last.
 - An order replaces the files of an earlier one in the same folder, and leaves other files alone.
 - Words in a dish stay upright and readable when it's drawn small.

@@ -10,10 +10,11 @@ Build it with `stet release -o out/waiter`. Then:
     out/waiter order peas and carrots                 # write the sheets to dinner/
     out/waiter order --seed 7                         # let a seed order
     out/waiter order hot dog --scale 1 --out sprites  # actual size, in another folder
+    out/waiter takeout peas and carrots               # write cut-out sprites to takeout/
 
 Open dinner/film.svg in a browser to watch the whole dinner.
 
-The seed also chooses the plating, the china, the cloth, both faces and the waiter's dignity, which runs from impeccable to a foot in a bucket. With no `--seed`, a new one is drawn and printed.
+The seed also chooses the plating, the china, the cloth, both faces and the waiter's dignity, which runs from impeccable to a foot in a bucket. With no `--seed`, a new one is drawn and printed. `--dignity impeccable`, `flustered`, `tipsy` or `ruined` sets how he walks and lifts the cover, and changes nothing else.
 
 Every frame is 128 by 96 pixels, times `--scale` (1 to 8, and 2 by default). Frames run in reading order with no gaps, and are timed for 10 a second.
 
@@ -31,9 +32,87 @@ In the close-ups of the plate, the food is in the grays 21, 67, 111, 159, 205 an
 
 Two orders for one folder don't take turns, and an order that fails or is stopped isn't undone. Either may leave files from two dinners, and Ctrl-C may leave a hidden, half-written file too. So use a folder for each order that runs at the same time (`--out`), and order again after one that didn't finish.
 
+## Takeout
+
+`waiter takeout` takes the same dish and options as `order`, and saves that dinner as layers for a game, with no flicker, scratches, dust or dark corners.
+
+| Sheet | Frames | To a row | Shows |
+|-|-|-|-|
+| room.ppm | 16 | 8 | the empty dining room sliding by, as a loop |
+| table.ppm | 2 | 2 | the close-up with its empty plate, then the bare wide shot |
+| titles.ppm | 5 | 5 | the three cards, then the two charts |
+| waiter.ppm | 16 | 8 | his walk, with tray and shadow, as a loop |
+| cloche.ppm | 16 | 8 | the cover and the hand |
+| unveiled.ppm | 16 | 8 | the food that shows as the cover rises |
+| dish.ppm | 48 | 8 | the transformation's food |
+| result.ppm | 16 | 8 | the mischief's food, as a loop |
+| diner.ppm | 32 | 8 | the diner, all that he wears or holds, and his “?” and “!” |
+| side-dish.ppm | 16 | 8 | the small plate and result beside him, as a loop |
+
+The first three fill their frames. The others are cut-outs in the six food grays, on magenta (255, 0, 255), each where the film has it.
+
+atlas.json has these fields. Its sizes and places are in saved pixels, after scaling.
+
+| Field | Holds |
+|-|-|
+| `ordered`, `said` | the two dishes' names |
+| `seed`, `dignity` | the seed, as a string, and the waiter's dignity |
+| `fps` | 10 |
+| `frame` | a frame's `[width, height]` |
+| `sheets` | under each sheet's name, its `file`, `columns`, `loops` and `boxes` |
+| `film` | for each tenth of a second, the layers to stack, from back to front, such as `[["room", 0], ["waiter", 0]]` |
+
+A frame's box is the smallest `[x, y, width, height]` that holds all that isn't magenta, measured from that frame's top left. An empty frame has `null`.
+
+### Playing a takeout
+
+At each tick of `film`, copy each layer's box from its sheet to the same place on the screen, leaving out the magenta. This page does that. Save it as takeout/index.html, run `python3 -m http.server -b localhost -d takeout`, and open the address that it prints.
+
+```html
+<canvas></canvas>
+<script type="module">
+  // Reads a PPM, and makes its magenta clear.
+  async function load(file) {
+    const bytes = new Uint8Array(await (await fetch(file)).arrayBuffer());
+    const [, width, height] = String.fromCharCode(...bytes.subarray(0, 20)).split(/\s/).map(Number);
+    const rgb = bytes.subarray(-3 * width * height);
+    const image = new ImageData(width, height);
+    for (let i = 0; i < width * height; i++) {
+      const [r, g, b] = rgb.subarray(3 * i, 3 * i + 3);
+      if (r !== 255 || g !== 0 || b !== 255) image.data.set([r, g, b, 255], 4 * i);
+    }
+    return createImageBitmap(image);
+  }
+
+  const atlas = await (await fetch("atlas.json")).json();
+  const images = {};
+  for (const name in atlas.sheets) images[name] = await load(atlas.sheets[name].file);
+
+  const canvas = document.querySelector("canvas");
+  [canvas.width, canvas.height] = atlas.frame;
+
+  function draw(name, frame) {
+    const { columns, boxes } = atlas.sheets[name];
+    if (boxes[frame] === null) return;
+    const [x, y, width, height] = boxes[frame];
+    const left = (frame % columns) * canvas.width;
+    const top = Math.floor(frame / columns) * canvas.height;
+    canvas.getContext("2d").drawImage(images[name], left + x, top + y, width, height, x, y, width, height);
+  }
+
+  let tick = 0;
+  setInterval(() => {
+    for (const [name, frame] of atlas.film[tick]) draw(name, frame);
+    tick = (tick + 1) % atlas.film.length;
+  }, 1000 / atlas.fps);
+</script>
+```
+
 ## How it works
 
 The result is drawn first. The dish that was ordered is then resized until it covers the same number of pixels, give or take some crumbs, and it takes the result's shades, darkest to darkest (src/kitchen.stet). From there on, pixels are only ever moved (src/serving.stet).
+
+A takeout saves the same drawings one layer at a time (src/takeout.stet). Its atlas and film.svg follow one running order (src/running_order.stet).
 
 To add a dish, give it a row in src/menu.stet, every common way to say its words in src/menu.tests, and two drawings of about 2,000 to 2,800 pixels in src/dishes/. Look at them, and put their fingerprints in src/approved.tests. Do the same when you redraw one. Beside the diner, any words in a result are set in the capitals of src/small_font.txt, so leave them room, and list them in src/diner.tests.
 
@@ -41,11 +120,13 @@ To add a dish, give it a row in src/menu.stet, every common way to say its words
 
 **Proved,** for every dish and seed:
 - **The kitchen wastes nothing.** Each of the transformation's 48 frames has exactly as many pixels in each of the six food grays as the two dishes pictured on the bill. Those pixels are all food, however the film flickers.
+- **Nor does a takeout.** Each of the 48 frames of its dish has exactly as many pixels in each food gray as the result that's pictured on the bill, and the rest of the frame is clear. That the charts print those numbers is only tested.
 - **The plate never moves** as the cover comes off, or in the transformation, the mischief or the bill's two pictures. Wherever there's no food, cover or hand, each of those frames has the pixels of one and the same table, as far as the flicker allows and but for seven specks of dust.
 - **The walk and the mischief have all 16 beats of their loops, in order.** The food in the mischief and in the bill's second picture depends on the dish alone. That the last beat leads back to the first is only tested.
-- **A PPM holds its frames' own pixels,** enlarged, on a grid with no gaps. Its header is only tested.
-- **The same order and seed give the same dinner.** Chance is used only to draw a seed when you give none, and the clock isn't used at all. Nothing is saved but that dinner's sheets and film.
-- **An order that exits with 0 has saved its sheets and its film.** It prints nothing until then, so a closed pipe can't cut it short. That the sheets are the seven above, each under its own name, is only tested.
+- **A PPM holds its frames' own pixels,** enlarged, on a grid with no gaps, and magenta wherever a frame is clear. Its header is only tested.
+- **The box that's measured for a frame fits it exactly,** at every scale, and only an empty frame has none. That the atlas lists each box under the right frame is only tested.
+- **The same order and seed give the same dinner.** Chance is used only to draw a seed when you give none, and the clock isn't used at all. Nothing is saved but that dinner's sheets, and its film or its atlas.
+- **An order that exits with 0 has saved its sheets and its film,** and a takeout its sheets and its atlas. It prints nothing until then, so a closed pipe can't cut it short. That the sheets are the ones above, each under its own name, is only tested.
 
 No proof rules out a panic, or says what a drawing looks like.
 
@@ -55,6 +136,9 @@ No proof rules out a panic, or says what a drawing looks like.
 - The saved PPM files have those same counts, and the plate stays put in them. That's on one seed for each dish.
 - The bill's titles, shades and numbers read as they should, and its bars are to scale and in the right grays. The cards read as the order, the waiter's muddle and his last word. The tests read them from the pixels, with an eye chart that's kept apart from the font.
 - The transformation starts on the uncovered dish, and ends on the loop's first frame. That's on two seeds for each dish.
+- In the march, every squad stands apart, and most of its outline stands out from every cloth and plate.
+- A takeout's layers, given the film's own flicker, stack up to every frame of the film, pixel for pixel, with no magenta showing. That's on one seed for each dish.
+- A saved takeout's cut-outs have only the food grays and magenta, each frame that its atlas names exists, and each box fits. That's on one seed for each dish at scale 1, and on one dish at each other scale.
 - The mischief comes back to its first frame without a jump. So does the walk, at every degree of dignity.
 - Every plating fits in the frame, and so does every frame of mischief, in close-up and beside the diner.
 - Once the diner's hat has leapt, it touches nothing else in the picture. That's with every hat, on one face for each dish.
@@ -66,8 +150,12 @@ No proof rules out a panic, or says what a drawing looks like.
 
 **Only tested,** on a few dinners:
 - film.svg shows the sheets' frames pixel for pixel, in the right order and for the right time. A script plays it, and not a browser.
-- A repeated order gives the same eight files, and so does the seed that's printed when you give none.
+- Played from its atlas, a saved takeout matches film.svg at each of its 300 frames, as far as the flicker and dust allow.
+- A repeated order gives the same eight files, and so does the seed that's printed when you give none. A takeout's printed seed gives the same eleven.
+- `--dignity` changes only the sheets of the walk and the cover, and the film or the atlas.
 
 **Judged by eye:** that the dishes and the people are recognizable. src/approved.tests has fingerprints of every dish on one plating, of every loop of mischief and of five whole dinners, so a test fails if one of their pixels changes.
+
+The page above that plays a takeout was tried by hand, and has no test.
 
 The scripts in test/ need python3.
