@@ -1,5 +1,9 @@
 # Notes
 
+## Open questions
+- **Is it right to refuse a food gray as the key?** The ticket for `--key` rules out no color, but the cut-outs are drawn in 151515, 434343, 6f6f6f, 9f9f9f, cdcdcd and f7f7f7. On one of those, part of each drawing would be taken for background, which breaks rules 10, 11 and 12. So those six are refused for now.
+- **Should the scenery's other grays, such as 303030, be refused too?** They're allowed, since the key applies only to the cut-outs. A tool that keys the room, the table and the titles as well would make holes in them.
+
 ## Rules that must always hold
 1. **The kitchen wastes nothing.** Every frame of a transformation shows exactly as many food pixels in each gray as the dish that was ordered, however the film flickers. A transformation is the 48 frames from the first tremble to the finished result. The cover and the mischief needn't keep its count of pixels.
 2. **The bill is honest.** Its numbers are what I get by counting the pixels of the two dishes beside it. Each chart has its own dish's name, and its bars are to scale.
@@ -10,9 +14,11 @@
 7. **The same order and seed always give the same dinner,** whether it's served by `order` or by `takeout`.
 8. **film.svg plays the whole dinner,** with the very frames that are on the sheets.
 9. **Neither person is ever cut off by the frame.** In every frame of the walk and the double take, all of him, and all that he wears or carries, is inside it, with at least one pixel to spare at the top and at the sides. Only the cover and the hand that lifts it may leave their close-up.
-10. **A takeout plays the film.** Stacking the layers as the atlas says gives every frame of that dinner's film, pixel for pixel, but for flicker, scratches, dust and dark corners. No magenta shows.
-11. **The kitchen wastes nothing in a takeout.** Every frame of dish.ppm has exactly the charts' count of each gray, and nothing else but magenta.
+10. **A takeout plays the film.** Stacking the layers as the atlas says gives every frame of that dinner's film, pixel for pixel, but for flicker, scratches, dust and dark corners. None of the cut-outs' background shows.
+11. **The kitchen wastes nothing in a takeout.** Every frame of dish.ppm has exactly the charts' count of each gray, and nothing else but the key color.
 12. **The atlas is true of the saved sheets,** at every scale. Each frame that it names exists, and each box fits exactly.
+13. **The key changes nothing but the cut-outs' background and the atlas's `"key"`.** It's the same dinner, with the same drawings, and a takeout prints the same.
+14. **Without `--key`, the key is magenta.** Then, and with `--key ff00ff`, the ten sheets are byte for byte what they were before there was a choice.
 
 ## Other rules
 - A dish's name may be typed in any case, with spaces or hyphens, and with “&” for “and”, even with no spaces around it. The menu doesn't give away what it becomes.
@@ -23,6 +29,8 @@
 - Every squad in the march can be seen at scale 1, for every dish. The pale squads march along the table's far edge, against the curtain, and the darker ones on the plate.
 - The diner's hat leaps clear of his head, and hangs whole in the air beside him until the double take ends.
 - A takeout's room, table and titles fill their frames. Its other sheets are cut-outs in the six food grays, with no scenery or fringe, and the diner is whole behind his dish.
+- A key is six hex digits, in either case, with or without one leading “#”. Anything else is a bad command line whose message names `--key`, and so is one of the six food grays. `order` neither takes nor offers the option.
+- The atlas always has the key, as three numbers. It's clear only in the cut-outs: the room, the table and the titles are solid, even where they have that color.
 - The atlas's film lists a layer even where its frame is empty, as the food's is before the cover rises.
 - A takeout is saved, printed and refused by the same rules as an order, which follow. Its atlas is saved last.
 - An order replaces the files of an earlier one in the same folder, and leaves other files alone.
