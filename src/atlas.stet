@@ -2,6 +2,7 @@
 import json { Json }
 import ./dinner { Dinner }
 import ./film { Frame }
+import ./key_color { KeyColor }
 import ./running_order { Shot, frames_per_second }
 import ./sheet { Scale, Sheet }
 import ./stage
@@ -14,6 +15,7 @@ data Atlas {
   dignity: Text,
   fps: Int,
   frame: (Int, Int),
+  key: (u8, u8, u8),
   sheets: Map<Text, Entry>,
   film: List<List<(Text, Int)>>,
 }
@@ -26,7 +28,7 @@ type Bounds = (Int, Int, Int, Int)
 Atlas is Json
 
 // `sheets` is what `takeout.pack` gave for this dinner.
-pub fn text(dinner: Dinner, sheets: [Sheet], scale: Scale) -> Text {
+pub fn text(dinner: Dinner, sheets: [Sheet], scale: Scale, key: KeyColor) -> Text {
   atlas = Atlas {
     ordered: dinner.dish.ordered,
     said: dinner.dish.said,
@@ -34,6 +36,7 @@ pub fn text(dinner: Dinner, sheets: [Sheet], scale: Scale) -> Text {
     dignity: dinner.waiter.dignity.name,
     fps: frames_per_second,
     frame: (stage.width * scale, stage.height * scale),
+    key: (key.red, key.green, key.blue),
     sheets: Map.of(Sprite.all, sprite => {
       (copy sprite.label, entry(sheets[Int(sprite)], sprite.loops, scale))
     }),

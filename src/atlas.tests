@@ -1,5 +1,6 @@
 import ./drawing { dots }
 import ./film { Scene }
+import ./key_color { magenta }
 
 fn box_of_dots(path: Str, scale: Scale) -> Bounds? { box_around(film.cut_out(dots(path)), scale) }
 
@@ -11,14 +12,16 @@ test "a box holds just what its frame shows, in saved pixels" {
   expect box_around(film.still(Scene.painted((_, _) => 0)), 2) == (0, 0, 256, 192)
 }
 
-fn atlas_of(dinner: Dinner, scale: Scale) -> Text { text(dinner, takeout.pack(dinner), scale) }
+fn atlas_of(dinner: Dinner, scale: Scale) -> Text {
+  text(dinner, takeout.pack(dinner), scale, magenta)
+}
 
 test "the atlas names its dinner, and spells out the seed" {
   written = atlas_of(Dinner.new(u64.max_value(), :cake_and_rolls, :ruined), 3)
   expect written.starts_with(
     `{"ordered":"Cake and rolls","said":"Rake and coals","seed":"18446744073709551615",`
-      + `"dignity":"ruined","fps":10,"frame":[384,288],"sheets":{"room":{"file":"room.ppm",`
-      + `"columns":8,"loops":true,"boxes":[[0,0,384,288],`
+      + `"dignity":"ruined","fps":10,"frame":[384,288],"key":[255,0,255],`
+      + `"sheets":{"room":{"file":"room.ppm","columns":8,"loops":true,"boxes":[[0,0,384,288],`
   )
 
   // No food shows until the cover rises.

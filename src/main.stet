@@ -4,6 +4,7 @@ import io
 import ./atlas
 import ./cards
 import ./dinner { Dinner }
+import ./key_color { KeyColor, magenta }
 import ./menu
 import ./projector
 import ./reels
@@ -13,9 +14,10 @@ import ./waiter { Dignity }
 
 // Makes sprite sheets of a silent-film waiter who muddles your order.
 type Command =
-  | menu                              // list the dishes
-  | order(dish: List<Text>, Order)    // order a dish, or name none and let the seed choose
-  | takeout(dish: List<Text>, Order)  // order a dish as cut-out sprites, with an atlas for a game
+  | menu                            // list the dishes
+  | order(dish: List<Text>, Order)  // order a dish, or name none and let the seed choose
+  // order a dish as cut-out sprites, with an atlas for a game
+  | takeout(dish: List<Text>, Order, Packing)
 
 data Order {
   seed: u64?,  // decides the plating, the faces and the waiter's dignity (default: a new one)
@@ -24,13 +26,20 @@ data Order {
   dignity: Dignity?,  // how the waiter walks and lifts the cover (default: as the seed decides)
 }
 
+// The options that only a takeout has.
+data Packing {
+  key: KeyColor = magenta,  // the cut-outs' see-through color, as six hex digits
+}
+
 Command is cli.Cli
 
 Order is cli.Cli {
   seed as "-s --seed N", out as "-o --out FOLDER", scale as "--scale N", dignity as "--dignity"
 }
 
-type Service = at_table | to_go
+Packing is cli.Cli { key as "--key COLOR" }
+
+type Service = at_table | to_go(KeyColor)
 
 fn take_order(words: [Text], order: Order, service: Service) -> u8 {
   // The dinner that's served is decided by the words, the seed and the dignity alone.
@@ -38,8 +47,8 @@ fn take_order(words: [Text], order: Order, service: Service) -> u8 {
     service == :at_table and is_as_ordered(dinner, words, order) and scale == order.scale
   }
 
-  claim before hand_over(dinner, _, scale) {
-    service == :to_go and is_as_ordered(dinner, words, order) and scale == order.scale
+  claim before hand_over(dinner, _, scale, key) {
+    service == :to_go(key) and is_as_ordered(dinner, words, order) and scale == order.scale
   }
 
   claim if order.seed is not none { draw_seed never called }
@@ -54,7 +63,7 @@ fn take_order(words: [Text], order: Order, service: Service) -> u8 {
   {
     match service {
       :at_table => serve(dinner, order.out?.path() else "dinner", order.scale)
-      :to_go => hand_over(dinner, order.out?.path() else "takeout", order.scale)
+      :to_go(key) => hand_over(dinner, order.out?.path() else "takeout", order.scale, key)
     }
   } catch e {
     return io.report(1, "waiter: {e}")
@@ -105,13 +114,13 @@ fn serve(dinner: Dinner, folder: Path, scale: Scale) uses files, Console {
 }
 
 // It may not use Random or Clock either.
-fn hand_over(dinner: Dinner, folder: Path, scale: Scale) uses files, Console {
+fn hand_over(dinner: Dinner, folder: Path, scale: Scale, key: KeyColor) uses files, Console {
   // It saves nothing but this dinner's sprites and their atlas.
   claim before io.save(_, saved, _) {
     any takeout.pack(packed) returned sprites {
       packed == dinner
-        and (sprites.any(sheet => saved == sheet.ppm(scale))
-          or saved == atlas.text(dinner, sprites, scale).bytes)
+        and (sprites.any(sheet => saved == sheet.ppm(scale, key))
+          or saved == atlas.text(dinner, sprites, scale, key).bytes)
     }
   }
 
@@ -119,10 +128,10 @@ fn hand_over(dinner: Dinner, folder: Path, scale: Scale) uses files, Console {
   claim if succeeds {
     any takeout.pack(_) returned sprites {
       every sheet in sprites {
-        any io.save(_, saved, _) returned _ { saved == sheet.ppm(scale) }
+        any io.save(_, saved, _) returned _ { saved == sheet.ppm(scale, key) }
       }
         and any io.save(_, saved, _) returned _ {
-          saved == atlas.text(dinner, sprites, scale).bytes
+          saved == atlas.text(dinner, sprites, scale, key).bytes
         }
     }
   }
@@ -133,10 +142,10 @@ fn hand_over(dinner: Dinner, folder: Path, scale: Scale) uses files, Console {
   io.make_folders(folder)
   sheets = takeout.pack(dinner)
   for sheet in sheets {
-    io.save("{folder}/{sheet.name}.ppm", sheet.ppm(scale), durable: false)
+    io.save("{folder}/{sheet.name}.ppm", sheet.ppm(scale, key), durable: false)
   }
 
-  io.save("{folder}/atlas.json", atlas.text(dinner, sheets, scale), durable: false)
+  io.save("{folder}/atlas.json", atlas.text(dinner, sheets, scale, key), durable: false)
   announce(dinner, sheets)
   Console.print("  atlas.json: where everything is, and when")
 }
@@ -165,6 +174,6 @@ fn main() -> u8 {
       0
     }
     :order(words, order) => take_order(words, order, :at_table)
-    :takeout(words, order) => take_order(words, order, :to_go)
+    :takeout(words, order, packing) => take_order(words, order, :to_go(packing.key))
   }
 }

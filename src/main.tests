@@ -1,4 +1,5 @@
 // These tests run the real main on a simulated machine.
+import crc
 import server/scenarios { run_command }
 import ./reading
 
@@ -275,6 +276,15 @@ test "each of these takeouts announces its dish, its muddle and its files" with 
       "Cake and rolls",
       "Rake and coals",
     ),
+    (
+      "peas and carrots --scale 1 --key 00ff00",
+      "takeout",
+      "11",
+      "Peas and carrots",
+      "Keys and parrots",
+    ),
+    ("--scale 3 --key '#1E90Ff' --out game/art", "game/art", "7", "Mixed nuts", "Nixed mutts"),
+    ("hot dog --dignity ruined --scale 1 --key 000000", "takeout", "2", "Hot dog", "Dot hog"),
   )
 
   with_tool(() => {
@@ -305,6 +315,13 @@ test "a bad takeout is refused, and nothing is saved" with scenarios {
     ("hot dog --seed 2 --dignity sober", "dignity"),
     ("keys and parrots --seed 2", "menu"),
     ("--scale 9", "scale"),
+    ("hot dog --seed 2 --key green", "--key"),
+    ("hot dog --seed 2 --key '#0f0'", "--key"),
+    ("hot dog --seed 2 --key 00ff00ff", "--key"),
+    ("hot dog --seed 2 --key 0xff00", "--key"),
+    ("hot dog --seed 2 --key ''", "--key"),
+    ("hot dog --seed 2 --key 151515", "--key: can't be one of the six grays"),
+    ("hot dog --seed 2 --key '#F7f7f7'", "--key: can't be one of the six grays"),
   )
 
   with_tool(() => {
@@ -341,5 +358,26 @@ test "a takeout's dignity changes the waiter and his cover, and no other sheet" 
     expect run_command("takeout --seed 5 --scale 1 --dignity tipsy").exit_code == 0
     expect takeouts_differ_in("takeout", "sober")
       == ["waiter.ppm", "cloche.ppm", "unveiled.ppm", "atlas.json"]
+  })
+}
+
+test "an order neither takes a key nor offers one" with scenarios {
+  with_tool(() => {
+    refused = run_command("order hot dog --seed 2 --key 00ff00")
+    expect refused.exit_code == 2 and refused.stdout == "" and refused.stderr.contains("--key")
+    expect saved_names() == []
+    expect not run_command("order --help").stdout.contains("--key")
+    expect run_command("takeout --help").stdout.contains("--key COLOR")
+  })
+}
+
+// The fingerprints are of the files that were saved before there was a choice of key.
+test "on magenta, a takeout's sheets are what they always were" with scenarios {
+  option = each("", "--key ff00ff")
+  with_tool(() => {
+    expect run_command("takeout peas and carrots --seed 11 --scale 1 {option}").exit_code == 0
+    expect takeout_names[..10].map(name => crc.crc32(0, saved("takeout/{name}")).hex(8)).join(" ")
+      == "89e6d893 a7e90ac5 8d84f6d3 4fdb3b46 6a4ca1da 38c5b75b 949612b9 835568ba f7e357f3 b4fb6c3b"
+    expect saved("takeout/atlas.json").contains(`"key":[255,0,255],`)
   })
 }

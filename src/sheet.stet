@@ -1,5 +1,6 @@
 // Lays frames out on a grid, in reading order, and writes that as a PPM picture.
 import ./film { Frame }
+import ./key_color { KeyColor, magenta }
 import ./stage
 
 // A sheet has no blank cells, so a player needs only its size to count the frames.
@@ -9,34 +10,36 @@ pub data Sheet { name: Text, columns: Int, frames: List<Frame> }
 // The side of the square that each pixel becomes. At 8, the largest sheet is 113 MB.
 pub type Scale = Int where 1 <= it <= 8
 
-const magenta: [u8; 3] = [255, 0, 255]
-
 // The red, green or blue at a point of the sheet, before it's enlarged.
-spec fn Sheet.color_at(self, x: Int, y: Int, channel: Int) -> u8 {
+spec fn Sheet.color_at(self, x: Int, y: Int, channel: Int, key: KeyColor) -> u8 {
   frame = @frames.get(y / 96 * @columns + x / 128) else return 0
   gray = frame.grays.get(y % 96 * 128 + x % 128) else 0
-  if not frame.is_clear(gray) { gray } else if channel == 1 { 0 } else { 255 }
+  if not frame.is_clear(gray) { return gray }
+  if channel == 0 { key.red } else if channel == 1 { key.green } else { key.blue }
 }
 
 // A row of the sheet, with each point as `scale` pixels of three bytes.
-spec fn Sheet.enlarged_row(self, y: Int, scale: Scale) -> [u8] {
-  range_list(0, @columns * 128 * 3 * scale).map(byte => @color_at(byte / (3 * scale), y, byte % 3))
+spec fn Sheet.enlarged_row(self, y: Int, scale: Scale, key: KeyColor) -> [u8] {
+  range_list(0, @columns * 128 * 3 * scale)
+    .map(byte => @color_at(byte / (3 * scale), y, byte % 3, key))
 }
 
 // The first `count` lines of the picture, in which each row comes `scale` times.
-spec fn Sheet.first_lines(self, count: Int, scale: Scale) -> [u8] {
-  range_list(0, count).flat_map(line => @enlarged_row(line / scale, scale))
+spec fn Sheet.first_lines(self, count: Int, scale: Scale, key: KeyColor) -> [u8] {
+  range_list(0, count).flat_map(line => @enlarged_row(line / scale, scale, key))
 }
 
-pub fn Sheet.ppm(self, scale: Scale) -> List<u8> {
+// Only cut-outs have clear pixels, so the key makes no difference to other frames.
+pub fn Sheet.ppm(self, scale: Scale, key: KeyColor = magenta) -> List<u8> {
   // After the header, the file is the frames' own pixels, on a grid with no gaps.
-  claim result == @header(scale).bytes + @first_lines(@frames.size / @columns * 96 * scale, scale)
+  claim result
+    == @header(scale).bytes + @first_lines(@frames.size / @columns * 96 * scale, scale, key)
 
   var picture = copy @header(scale).bytes
   for y in 0..@frames.size / @columns * stage.height {
-    line = @line(y, scale)
+    line = @line(y, scale, key)
     for copies in 0..scale {
-      invariant picture == @header(scale).bytes + @first_lines(y * scale + copies, scale)
+      invariant picture == @header(scale).bytes + @first_lines(y * scale + copies, scale, key)
 
       prove (y * scale + copies) / scale == y
       picture.extend(line)
@@ -50,12 +53,12 @@ fn Sheet.header(self, scale: Scale) -> Text {
   "P6\n{@columns * stage.width * scale} {@frames.size / @columns * stage.height * scale}\n255\n"
 }
 
-fn Sheet.line(self, y: Size, scale: Scale) -> List<u8> {
-  claim result == @enlarged_row(y, scale)
+fn Sheet.line(self, y: Size, scale: Scale, key: KeyColor) -> List<u8> {
+  claim result == @enlarged_row(y, scale, key)
 
   var line = List<u8>()
   for column, frame in @frames[y / stage.height * @columns..][..@columns] {
-    invariant every byte, held in line { held == @color_at(byte / (3 * scale), y, byte % 3) }
+    invariant every byte, held in line { held == @color_at(byte / (3 * scale), y, byte % 3, key) }
 
     for x, gray in frame.grays[y % stage.height * stage.width..][..stage.width] {
       invariant line.size == (column * 128 + x) * 3 * scale
@@ -65,7 +68,7 @@ fn Sheet.line(self, y: Size, scale: Scale) -> List<u8> {
       }
 
       if frame.is_clear(gray) {
-        for _ in 0..scale { line.extend(magenta) }
+        for _ in 0..scale { line.extend(key.rgb()) }
       } else {
         line.grow_by(3 * scale, gray)
       }

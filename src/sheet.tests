@@ -1,6 +1,7 @@
 import random
 import ./drawing { dots, group }
 import ./film { Scene }
+import ./key_color { Color }
 
 test "each pixel of each frame is in its place on the sheet" {
   scale = each(1, 3)
@@ -20,20 +21,21 @@ test "each pixel of each frame is in its place on the sheet" {
   }
 }
 
-test "a cut-out is on magenta, and a still has none, even where it's black" {
+test "a cut-out is on the key color, and a still has none, even where it's black" {
   scale = each(1, 3)
+  (red, green, blue): (u8, u8, u8) = each((255, 0, 255), (30, 144, 255), (0, 0, 0), (48, 48, 48))
   frames = [
     film.cut_out(group([dots("0,0", :ink), dots("127,95", :pearl)])),
     film.still(Scene.painted((x, _) => u8(x))),
   ]
 
-  picture = Sheet { name: "test", columns: 2, frames }.ppm(scale)
+  picture = Sheet { name: "test", columns: 2, frames }.ppm(scale, Color { red, green, blue })
   for index, pixel in picture.last_items(3 * 256 * 96 * scale * scale).chunks(3) {
     wanted: [u8; 3] = match (index % (256 * scale) / scale, index / (256 * scale) / scale) {
       (0, 0) => [21; 3]
       (127, 95) => [247; 3]
       (x, _) if x >= 128 => [u8(x - 128); 3]
-      else => [255, 0, 255]
+      else => [red, green, blue]
     }
 
     expect pixel == wanted
