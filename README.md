@@ -11,6 +11,7 @@ Build it with `stet release -o out/waiter`. Then:
     out/waiter order --seed 7                         # let a seed order
     out/waiter order hot dog --scale 1 --out sprites  # actual size, in another folder
     out/waiter takeout peas and carrots               # write cut-out sprites to takeout/
+    out/waiter takeout --key 00ff00                   # on green, in place of magenta
 
 Open dinner/film.svg in a browser to watch the whole dinner.
 
@@ -49,7 +50,9 @@ Two orders for one folder don't take turns, and an order that fails or is stoppe
 | diner.ppm | 32 | 8 | the diner, all that he wears or holds, and his “?” and “!” |
 | side-dish.ppm | 16 | 8 | the small plate and result beside him, as a loop |
 
-The first three fill their frames. The others are cut-outs in the six food grays, on magenta (255, 0, 255), each where the film has it.
+The first three fill their frames. The others are cut-outs in the six food grays, on the key color, each where the film has it.
+
+The key is magenta (255, 0, 255) unless you choose another with `--key COLOR`. That's six hex digits, in either case, such as `00ff00` or `'#00FF00'`. Quote a “#”, or the shell takes it for a comment. The six food grays (151515, 434343, 6f6f6f, 9f9f9f, cdcdcd and f7f7f7) are refused, since the drawings would have holes in them. The key applies only to the cut-outs: the first three sheets are solid, even if you choose a gray that's in them.
 
 atlas.json has these fields. Its sizes and places are in saved pixels, after scaling.
 
@@ -59,34 +62,39 @@ atlas.json has these fields. Its sizes and places are in saved pixels, after sca
 | `seed`, `dignity` | the seed, as a string, and the waiter's dignity |
 | `fps` | 10 |
 | `frame` | a frame's `[width, height]` |
+| `key` | the key color's `[red, green, blue]` |
 | `sheets` | under each sheet's name, its `file`, `columns`, `loops` and `boxes` |
 | `film` | for each tenth of a second, the layers to stack, from back to front, such as `[["room", 0], ["waiter", 0]]` |
 
-A frame's box is the smallest `[x, y, width, height]` that holds all that isn't magenta, measured from that frame's top left. An empty frame has `null`.
+A frame's box is the smallest `[x, y, width, height]` that holds all of its drawing, measured from that frame's top left. In a cut-out, that's all that isn't the key color, and in a solid sheet it's the whole frame. An empty frame has `null`.
 
 ### Playing a takeout
 
-At each tick of `film`, copy each layer's box from its sheet to the same place on the screen, leaving out the magenta. This page does that. Save it as takeout/index.html, run `python3 -m http.server -b localhost -d takeout`, and open the address that it prints.
+At each tick of `film`, copy each layer's box from its sheet to the same place on the screen. The back layer is solid. The others are cut-outs, so leave out their key color. This page does that. Save it as takeout/index.html, run `python3 -m http.server -b localhost -d takeout`, and open the address that it prints.
 
 ```html
 <canvas></canvas>
 <script type="module">
-  // Reads a PPM, and makes its magenta clear.
-  async function load(file) {
+  // Reads a PPM, and makes the key color clear, if it's given one.
+  async function load(file, key) {
     const bytes = new Uint8Array(await (await fetch(file)).arrayBuffer());
     const [, width, height] = String.fromCharCode(...bytes.subarray(0, 20)).split(/\s/).map(Number);
     const rgb = bytes.subarray(-3 * width * height);
     const image = new ImageData(width, height);
     for (let i = 0; i < width * height; i++) {
       const [r, g, b] = rgb.subarray(3 * i, 3 * i + 3);
-      if (r !== 255 || g !== 0 || b !== 255) image.data.set([r, g, b, 255], 4 * i);
+      if (!key || r !== key[0] || g !== key[1] || b !== key[2]) image.data.set([r, g, b, 255], 4 * i);
     }
     return createImageBitmap(image);
   }
 
   const atlas = await (await fetch("atlas.json")).json();
+  const key = atlas.key ?? [255, 0, 255];  // A takeout from before --key doesn't name its magenta.
+  const solid = new Set(atlas.film.map(([[name]]) => name));
   const images = {};
-  for (const name in atlas.sheets) images[name] = await load(atlas.sheets[name].file);
+  for (const name in atlas.sheets) {
+    images[name] = await load(atlas.sheets[name].file, solid.has(name) ? null : key);
+  }
 
   const canvas = document.querySelector("canvas");
   [canvas.width, canvas.height] = atlas.frame;

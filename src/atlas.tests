@@ -43,3 +43,10 @@ test "the atlas's film lasts 300 frames, and names only frames that exist" {
   expect atlas.sheets.keys().filter(name => atlas.sheets.get(name)?.loops == true)
     == ["room", "waiter", "result", "side-dish"]
 }
+
+// README.md's page goes by this to tell which sheets the key applies to.
+test "each stack is a solid sheet, with only cut-outs in front of it" {
+  for stack in json.decode<Atlas>(atlas_of(Dinner.new(1), 1)).film {
+    for depth, (name, _) in stack { expect (name is "room" | "table" | "titles") == (depth == 0) }
+  }
+}
