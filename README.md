@@ -131,7 +131,8 @@ To add a dish, give it a row in src/menu.stet, every common way to say its words
 - **Nor does a takeout.** Each of the 48 frames of its dish has exactly as many pixels in each food gray as the result that's pictured on the bill, and the rest of the frame is clear. That the charts print those numbers is only tested.
 - **The plate never moves** as the cover comes off, or in the transformation, the mischief or the bill's two pictures. Wherever there's no food, cover or hand, each of those frames has the pixels of one and the same table, as far as the flicker allows and but for seven specks of dust.
 - **The walk and the mischief have all 16 beats of their loops, in order.** The food in the mischief and in the bill's second picture depends on the dish alone. That the last beat leads back to the first is only tested.
-- **A PPM holds its frames' own pixels,** enlarged, on a grid with no gaps, and magenta wherever a frame is clear. Its header is only tested.
+- **A PPM holds its frames' own pixels,** enlarged, on a grid with no gaps, and the key color wherever a frame is clear. Its header is only tested.
+- **A key is never one of the six food grays.** Reading it from the command line, and accepting other colors, are only tested.
 - **The box that's measured for a frame fits it exactly,** at every scale, and only an empty frame has none. That the atlas lists each box under the right frame is only tested.
 - **The same order and seed give the same dinner.** Chance is used only to draw a seed when you give none, and the clock isn't used at all. Nothing is saved but that dinner's sheets, and its film or its atlas.
 - **An order that exits with 0 has saved its sheets and its film,** and a takeout its sheets and its atlas. It prints nothing until then, so a closed pipe can't cut it short. That the sheets are the ones above, each under its own name, is only tested.
@@ -145,8 +146,9 @@ No proof rules out a panic, or says what a drawing looks like.
 - The bill's titles, shades and numbers read as they should, and its bars are to scale and in the right grays. The cards read as the order, the waiter's muddle and his last word. The tests read them from the pixels, with an eye chart that's kept apart from the font.
 - The transformation starts on the uncovered dish, and ends on the loop's first frame. That's on two seeds for each dish.
 - In the march, every squad stands apart, and most of its outline stands out from every cloth and plate.
-- A takeout's layers, given the film's own flicker, stack up to every frame of the film, pixel for pixel, with no magenta showing. That's on one seed for each dish.
-- A saved takeout's cut-outs have only the food grays and magenta, each frame that its atlas names exists, and each box fits. That's on one seed for each dish at scale 1, and on one dish at each other scale.
+- A takeout's layers, given the film's own flicker, stack up to every frame of the film, pixel for pixel, with no background showing. That's on one seed for each dish.
+- Without `--key`, a saved takeout's cut-outs have only the food grays and magenta, each frame that its atlas names exists, and each box fits. That's on one seed for each dish at scale 1, and on one dish at each other scale.
+- With `--key`, a takeout prints and saves what it does without, but for the cut-outs' background and the atlas's `key`. That's with one of seven keys for each dish at scale 1, and on one dish at each other scale.
 - The mischief comes back to its first frame without a jump. So does the walk, at every degree of dignity.
 - Every plating fits in the frame, and so does every frame of mischief, in close-up and beside the diner.
 - Once the diner's hat has leapt, it touches nothing else in the picture. That's with every hat, on one face for each dish.
@@ -160,6 +162,7 @@ No proof rules out a panic, or says what a drawing looks like.
 - film.svg shows the sheets' frames pixel for pixel, in the right order and for the right time. A script plays it, and not a browser.
 - Played from its atlas, a saved takeout matches film.svg at each of its 300 frames, as far as the flicker and dust allow.
 - A repeated order gives the same eight files, and so does the seed that's printed when you give none. A takeout's printed seed gives the same eleven.
+- Without `--key`, or with `--key ff00ff`, one takeout's sheets have the fingerprints that they had before there was a choice.
 - `--dignity` changes only the sheets of the walk and the cover, and the film or the atlas.
 
 **Judged by eye:** that the dishes and the people are recognizable. src/approved.tests has fingerprints of every dish on one plating, of every loop of mischief and of five whole dinners, so a test fails if one of their pixels changes.

@@ -8,6 +8,9 @@ pub data Color { red: u8, green: u8, blue: u8 }
 pub type KeyColor = Color
   where not it.is_shade(), "can't be one of the six grays that the cut-outs are drawn in"
 
+// No pixel of a drawing can be taken for the background.
+claim every key: KeyColor, shade: Shade { key.rgb() != [shade.gray; 3] }
+
 pub const magenta: KeyColor = Color { red: 255, green: 0, blue: 255 }
 
 pub fn Color.rgb(self) -> [u8; 3] { [@red, @green, @blue] }
