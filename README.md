@@ -126,23 +126,35 @@ To add a dish, give it a row in src/menu.stet, every common way to say its words
 
 ## What's proved and what's tested
 
-**Proved,** for every dish and seed:
-- **The kitchen wastes nothing.** Each of the transformation's 48 frames has exactly as many pixels in each of the six food grays as the two dishes pictured on the bill. Those pixels are all food, however the film flickers.
-- **Nor does a takeout.** Each of the 48 frames of its dish has exactly as many pixels in each food gray as the result that's pictured on the bill, and the rest of the frame is clear. That the charts print those numbers is only tested.
-- **The plate never moves** as the cover comes off, or in the transformation, the mischief or the bill's two pictures. Wherever there's no food, cover or hand, each of those frames has the pixels of one and the same table, as far as the flicker allows and but for seven specks of dust.
-- **The walk and the mischief have all 16 beats of their loops, in order.** The food in the mischief and in the bill's second picture depends on the dish alone. That the last beat leads back to the first is only tested.
+**Proved** of an order, for every dish and seed:
+- **The kitchen wastes nothing.** Each of the transformation's 48 frames has exactly as many pixels in each of the six food grays as either dish pictured on the bill. Those pixels are all food, however the film flickers.
+- **The plate never moves** in the cover's frames, the transformation, the mischief or the bill's two pictures. Behind the food, the cover and the hand, they all show the same table, but for flicker, scratches, dark corners and up to seven specks of dust.
+- **The walk and the mischief have all 16 frames of their loops, in order.** That the last leads back to the first is only tested.
+- **A dish's result is the same for every seed,** in the mischief and in the bill's second picture.
+
+**Proved** of a takeout, for every dish and seed:
+- **The kitchen wastes nothing here either.** Each of the dish's 48 frames has exactly as many pixels in each food gray as the result pictured on the bill. The rest of the frame is clear.
+- **A key is never one of the six food grays.** That other colors are accepted is only tested.
+- **The box that's measured for a frame fits it exactly,** at every scale, and only an empty frame has none.
+
+The rest of a takeout is only tested: what its other nine sheets show, that it plays the same film as the order, and all that the atlas says, including the key and which box goes with which frame.
+
+**Proved** of both:
 - **A PPM holds its frames' own pixels,** enlarged, on a grid with no gaps, and the key color wherever a frame is clear. Its header is only tested.
-- **A key is never one of the six food grays.** Reading it from the command line, and accepting other colors, are only tested.
-- **The box that's measured for a frame fits it exactly,** at every scale, and only an empty frame has none. That the atlas lists each box under the right frame is only tested.
-- **The same order and seed give the same dinner.** Chance is used only to draw a seed when you give none, and the clock isn't used at all. Nothing is saved but that dinner's sheets, and its film or its atlas.
-- **An order that exits with 0 has saved its sheets and its film,** and a takeout its sheets and its atlas. It prints nothing until then, so a closed pipe can't cut it short. That the sheets are the ones above, each under its own name, is only tested.
+- **The same command and seed give the same dinner.** Chance is used only to draw a seed when you give none, and the clock isn't used at all.
+- **An order or a takeout that exits with 0 has saved all of its files:** that dinner's sheets, its film or its atlas, and nothing else. It prints nothing until then, so a closed pipe can't cut it short.
+
+The proofs stop short of these, which are only tested:
+- The command line is read correctly, and a good one succeeds.
+- The files are the ones listed above, each under its own name, in the folder that you asked for.
+- The charts print the numbers that you'd get by counting.
 
 No proof rules out a panic, or says what a drawing looks like.
 
 **Checked at run time,** with a panic if it fails: a rearranged dish has a place for each of its pixels, the tremble and the march stay inside the frame, and a sheet's frames fill its rows.
 
 **Only tested,** on every dish:
-- The saved PPM files have those same counts, and the plate stays put in them. That's on one seed for each dish.
+- In an order's saved PPM files, the transformation has the same counts as the bill's two pictures, and the plate stays put. That's on one seed for each dish.
 - The bill's titles, shades and numbers read as they should, and its bars are to scale and in the right grays. The cards read as the order, the waiter's muddle and his last word. The tests read them from the pixels, with an eye chart that's kept apart from the font.
 - The transformation starts on the uncovered dish, and ends on the loop's first frame. That's on two seeds for each dish.
 - In the march, every squad stands apart, and most of its outline stands out from every cloth and plate.
