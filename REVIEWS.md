@@ -33,3 +33,22 @@ These gaps are named in NOTES.md, so they aren't bugs, but they could hurt.
 - **Command lines.** I tried seeds and scales at and past their limits, and odd names for dishes and folders. At scale 8, each command takes about half a second.
 - **Files.** I tried linked and dangling folders, both commands in one folder, a limit on file size, a full standard output, and a link, a hard link or a pipe in a sheet's place. Each was saved or reported, and no other file was harmed. A path through a missing folder, such as `--out new/../d`, exits with 1.
 - **Chromium.** On a first visit, README.md's page drew all 300 frames correctly on seven keys, at scales 1, 2, 3 and 8. At 8 it takes about 12 s to load. One frame of film.svg, near its end, was drawn cleanly and at the right time.
+
+## 2027-01-07, at 2ae6a4a
+
+I looked where the review above didn't, and found no new bug. README.md's page hasn't changed, so the bug above is still open, and so are the three questions for the owner.
+
+### What I tried
+- **film.svg in Chromium.** At actual size, all 300 frames of one dinner matched the sheets pixel for pixel, and so did the start of the second showing. In seven larger windows, from a phone's to 2560 pixels wide, five sample frames were right but for a hairline at the picture's edge. It also plays in an `<img>` and an `<object>`.
+- **README.md's page, in real time.** It played a takeout from before `--key`, one on black and one on a scenery gray. Every frame was right, and each film took 30.0 s and started again.
+- **Every plating.** I took out all 24 dishes on all 48 platings. None panicked, every frame kept its counts and stayed off the edges, and no food showed through the cover. I looked at six platings of each dish, and could tell what each was.
+- **The people.** On every face, hat and monocle, the leaping hat touches neither the diner nor his “!”. I looked at the double take beside every dish, at 24 waiters, and at the cover coming off three of the tallest dishes.
+- **Loops.** For each dish, the step from the last frame to the first changes at most about a tenth more pixels than the loop's largest other step. That's in the mischief, the side dish, the walk and the room.
+- **Other builds.** README.md's `stet release` works on a fresh clone. On 96 orders and 96 takeouts, with random seeds and at every scale, the release, `stet build` and the program from before `--key` (d315bf4) printed and saved the same, but for the atlas's `key`. So did `--key '#FF00ff'`. No run took more than 460 MB.
+- **Folders.** I tried `.`, `..`, a file or a looping link as the folder, a deleted working folder, one takeout inside another, files cut short, a strict umask, and twelve takeouts at once under one new parent. Each was saved correctly or reported. After a run of killed takeouts, the next one put the folder right and left no hidden file.
+
+### Seen, but not bugs
+- Shown at less than its actual 128 by 96 pixels, as in a thumbnail, film.svg is dim and striped in Chromium.
+- With standard output closed (`>&-`), a takeout saves all of its files, says that it couldn't write its output, and exits with 101.
+
+I didn't try any browser but Chromium, or files that the user may not write.
