@@ -331,12 +331,42 @@ test "a bad takeout is refused, and nothing is saved" with scenarios {
   })
 }
 
-test "an atlas that can't be saved is reported, and the sheets before it stay" with scenarios {
+test "if the earlier atlas can't be got out of the way, no sheet is changed" with scenarios {
   with_tool(() => {
     scenarios.write_file("takeout/atlas.json/keep.txt", "A folder is in the way.\n")
+    scenarios.write_file("takeout/room.ppm", "An earlier sheet.\n")
     refused = run_command("takeout hot dog --seed 2 --scale 1")
     expect refused.exit_code == 1 and refused.stdout == "" and refused.stderr.contains("atlas.json")
-    expect takeout_in("takeout") == takeout_names[..10]
+    expect takeout_in("takeout") == ["room.ppm"]
+    expect scenarios.read_file("takeout/room.ppm") == "An earlier sheet.\n"
+    expect scenarios.read_file("takeout/atlas.json/keep.txt") == "A folder is in the way.\n"
+  })
+}
+
+test "a takeout that can't save a sheet leaves those before it, and no atlas" with scenarios {
+  with_tool(() => {
+    scenarios.write_file("takeout/atlas.json", "\{\"key\": [255, 0, 255]}\n")
+    scenarios.write_file("takeout/diner.ppm/keep.txt", "A folder is in the way.\n")
+    scenarios.write_file("takeout/tip.txt", "a shilling\n")
+    refused = run_command("takeout hot dog --seed 2 --scale 1 --key 00ff00")
+    expect refused.exit_code == 1 and refused.stdout == "" and refused.stderr.contains("diner.ppm")
+    expect takeout_in("takeout") == takeout_names[..8]
+    expect scenarios.read_file("takeout/tip.txt") == "a shilling\n"
+  })
+}
+
+test "a takeout replaces the atlas, and a refused one or an order leaves it alone" with scenarios {
+  with_tool(() => {
+    green = "takeout peas and carrots --seed 11 --scale 1 --key 00ff00"
+    expect run_command("{green} --out fresh").exit_code == 0
+    expect run_command("takeout hot dog --seed 2 --scale 1").exit_code == 0
+    expect run_command(green).exit_code == 0
+    expect saved("takeout/atlas.json").contains(`"key":[0,255,0],`)
+
+    expect run_command("takeout keys and parrots --seed 11").exit_code == 2
+    expect run_command("takeout hot dog --key green").exit_code == 2
+    expect run_command("order hot dog --seed 2 --scale 1 --out takeout").exit_code == 0
+    expect takeouts_differ_in("takeout", "fresh") == []
   })
 }
 
