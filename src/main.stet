@@ -136,6 +136,17 @@ fn hand_over(dinner: Dinner, folder: Path, scale: Scale, key: KeyColor) uses fil
     }
   }
 
+  // However it ends, no atlas vouches for the wrong sheets. The earlier one is gone before anything
+  // is saved, and only sheets are saved until they all have been.
+  claim before io.save(_, _, _) { io.remove(atlas_in(folder)) returned _ }
+  claim before io.save(_, saved, _) {
+    any takeout.pack(_) returned sprites {
+      sprites.any(sheet => saved == sheet.ppm(scale, key)) or every sheet in sprites {
+        any io.save(_, earlier, _) returned _ { earlier == sheet.ppm(scale, key) }
+      }
+    }
+  }
+
   claim before io.save(_, _, _) { Console.print never called }
   claim never uses files except [io.make_folders, io.save]
 
@@ -145,10 +156,16 @@ fn hand_over(dinner: Dinner, folder: Path, scale: Scale, key: KeyColor) uses fil
     io.save("{folder}/{sheet.name}.ppm", sheet.ppm(scale, key), durable: false)
   }
 
-  io.save("{folder}/atlas.json", atlas.text(dinner, sheets, scale, key), durable: false)
+  prove every sheet in sheets {
+    any io.save(_, saved, _) returned _ { saved == sheet.ppm(scale, key) }
+  }
+
+  io.save(atlas_in(folder), atlas.text(dinner, sheets, scale, key), durable: false)
   announce(dinner, sheets)
   Console.print("  atlas.json: where everything is, and when")
 }
+
+fn atlas_in(folder: Path) -> Path { "{folder}/atlas.json" }
 
 fn announce(dinner: Dinner, sheets: [Sheet]) {
   Console.print("{cards.diners_order(dinner.dish).join(" ")} (seed {dinner.seed})")

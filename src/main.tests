@@ -401,13 +401,43 @@ test "an order neither takes a key nor offers one" with scenarios {
   })
 }
 
-// The fingerprints are of the files that were saved before there was a choice of key.
+// The sheets of `takeout peas and carrots --seed 11 --scale 1`, from before there was a choice of
+// key.
+const usual_fingerprints =
+  "89e6d893 a7e90ac5 8d84f6d3 4fdb3b46 6a4ca1da 38c5b75b 949612b9 835568ba f7e357f3 b4fb6c3b"
+
+fn sheet_fingerprints() -> Text {
+  takeout_names[..10].map(name => crc.crc32(0, saved("takeout/{name}")).hex(8)).join(" ")
+}
+
 test "on magenta, a takeout's sheets are what they always were" with scenarios {
   option = each("", "--key ff00ff")
   with_tool(() => {
     expect run_command("takeout peas and carrots --seed 11 --scale 1 {option}").exit_code == 0
-    expect takeout_names[..10].map(name => crc.crc32(0, saved("takeout/{name}")).hex(8)).join(" ")
-      == "89e6d893 a7e90ac5 8d84f6d3 4fdb3b46 6a4ca1da 38c5b75b 949612b9 835568ba f7e357f3 b4fb6c3b"
+    expect sheet_fingerprints() == usual_fingerprints
     expect saved("takeout/atlas.json").contains(`"key":[255,0,255],`)
+  })
+}
+
+// The rule doesn't cover power cuts.
+test "whatever fails or kills a takeout, any atlas is true of the sheets beside it" with scenarios {
+  with_tool(() => {
+    for name in takeout_names { scenarios.write_file("takeout/{name}", "earlier") }
+    scenarios.write_file("takeout/tip.txt", "a shilling")
+    served = simulate(except: [:power_loss], () => {
+      run_command("takeout peas and carrots --seed 11 --scale 1")
+    })
+
+    replaced = takeout_names[..10].filter(name => saved("takeout/{name}") != "earlier".bytes)
+    match scenarios.read_file("takeout/atlas.json") {
+      none => expect served.exit_code != 0
+      some(text) if text == "earlier" => expect served.exit_code != 0 and replaced == []
+      some(text) => {
+        expect text.contains(`"seed":"11",`) and text.ends_with("]]]}\n")
+        expect sheet_fingerprints() == usual_fingerprints
+      }
+    }
+
+    expect scenarios.read_file("takeout/tip.txt") == "a shilling"
   })
 }
