@@ -68,6 +68,8 @@ atlas.json has these fields. Its sizes and places are in saved pixels, after sca
 
 A frame's box is the smallest `[x, y, width, height]` that holds all of its drawing, measured from that frame's top left. In a cut-out, that's all that isn't the key color, and in a solid sheet it's the whole frame. An empty frame has `null`.
 
+A takeout removes the earlier atlas.json before it saves any sheet, and saves its own last. So one that fails or is stopped may leave sheets from two dinners, but never with an atlas beside them. That doesn't cover a power cut. If the earlier atlas can't be removed, it exits with 1 and changes no sheet.
+
 ### Playing a takeout
 
 At each tick of `film`, copy each layer's box from its sheet to the same place on the screen. The back layer is solid. The others are cut-outs, so leave out their key color. This page does that. Save it as takeout/index.html, run `python3 -m http.server -b localhost -d takeout`, and open the address that it prints.
@@ -136,6 +138,7 @@ To add a dish, give it a row in src/menu.stet, every common way to say its words
 - **The kitchen wastes nothing here either.** Each of the dish's 48 frames has exactly as many pixels in each food gray as the result pictured on the bill. The rest of the frame is clear.
 - **A key is never one of the six food grays.** That other colors are accepted is only tested.
 - **The box that's measured for a frame fits it exactly,** at every scale, and only an empty frame has none.
+- **It saves nothing until the earlier atlas.json is gone, and only sheets until all ten are saved,** however it ends. It removes nothing else, and an order removes nothing at all. That each file is saved under its own name is only tested.
 
 The rest of a takeout is only tested: what its other nine sheets show, that it plays the same film as the order, and all that the atlas says, including the key and which box goes with which frame.
 
@@ -176,6 +179,7 @@ No proof rules out a panic, or says what a drawing looks like.
 - A repeated order gives the same eight files, and so does the seed that's printed when you give none. A takeout's printed seed gives the same eleven.
 - Without `--key`, or with `--key ff00ff`, one takeout's sheets have the fingerprints that they had before there was a choice.
 - `--dignity` changes only the sheets of the walk and the cover, and the film or the atlas.
+- On a simulated disk, a takeout that's killed, or whose disk fails, leaves no atlas or a true one. An order leaves a takeout's files alone.
 
 **Judged by eye:** that the dishes and the people are recognizable. src/approved.tests has fingerprints of every dish on one plating, of every loop of mischief and of five whole dinners, so a test fails if one of their pixels changes.
 

@@ -147,11 +147,13 @@ fn hand_over(dinner: Dinner, folder: Path, scale: Scale, key: KeyColor) uses fil
     }
   }
 
+  claim before io.remove(removed, _) { removed == atlas_in(folder) }
   claim before io.save(_, _, _) { Console.print never called }
-  claim never uses files except [io.make_folders, io.save]
+  claim never uses files except [io.make_folders, io.remove, io.save]
 
   io.make_folders(folder)
   sheets = takeout.pack(dinner)
+  io.remove(atlas_in(folder), durable: false)
   for sheet in sheets {
     io.save("{folder}/{sheet.name}.ppm", sheet.ppm(scale, key), durable: false)
   }
