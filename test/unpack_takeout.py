@@ -101,15 +101,16 @@ def check_film(*arguments):
         assert specks <= MOST_SPECKS, f"{arguments}: {specks} pixels differ at {tick / 10} s"
 
 
-dishes = [line.strip() for line in waiter("menu").splitlines() if line.startswith(" ")]
-orders = [(dish, seed, 1) for seed, dish in enumerate(dishes)]
-orders += [(dishes[scale], 2**64 - 9 + scale, scale) for scale in range(2, 9)]
-for dish, seed, scale in orders:
-    atlas, sheets = take_out(dish, "--seed", str(seed), "--scale", str(scale))
-    assert (atlas["ordered"], atlas["seed"]) == (dish, str(seed))
-    check_atlas(atlas, sheets, scale)
-    check_colors(sheets)
+if __name__ == "__main__":
+    dishes = [line.strip() for line in waiter("menu").splitlines() if line.startswith(" ")]
+    orders = [(dish, seed, 1) for seed, dish in enumerate(dishes)]
+    orders += [(dishes[scale], 2**64 - 9 + scale, scale) for scale in range(2, 9)]
+    for dish, seed, scale in orders:
+        atlas, sheets = take_out(dish, "--seed", str(seed), "--scale", str(scale))
+        assert (atlas["ordered"], atlas["seed"]) == (dish, str(seed))
+        check_atlas(atlas, sheets, scale)
+        check_colors(sheets)
 
-check_film("peas and carrots", "--seed", "11")
-check_film("--seed", "7", "--dignity", "tipsy")
-check_film("Cake & Rolls", "--seed", str(2**64 - 1), "--dignity", "ruined")
+    check_film("peas and carrots", "--seed", "11")
+    check_film("--seed", "7", "--dignity", "tipsy")
+    check_film("Cake & Rolls", "--seed", str(2**64 - 1), "--dignity", "ruined")
