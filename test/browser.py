@@ -2,13 +2,18 @@
 import contextlib
 import json
 import os
+import re
 import select
 import shutil
 import subprocess
 import sys
 import tempfile
 
-PATIENCE_SECONDS = 120
+PATIENCE_SECONDS = 60
+
+
+class PageGone(Exception):
+    """The page was replaced while a command was waiting on it."""
 
 
 class Tab:
@@ -37,6 +42,8 @@ class Tab:
         self.commands.flush()
         while (reply := self.receive()).get("id") != self.count:
             pass
+        if re.search("navigated|destroyed", reply.get("error", {}).get("message", "")):
+            raise PageGone
         assert "error" not in reply, (method, reply["error"])
         return reply["result"]
 
@@ -48,6 +55,12 @@ class Tab:
 
     def visit(self, url):
         self.load("Page.navigate", url=url)
+
+    def go_back(self):
+        """Fails if the earlier page only resumes from memory, and isn't loaded again."""
+        history = self.send("Page.getNavigationHistory")
+        earlier = history["entries"][history["currentIndex"] - 1]
+        self.load("Page.navigateToHistoryEntry", entryId=earlier["id"])
 
     def evaluate(self, script):
         reply = self.send("Runtime.evaluate", expression=script, awaitPromise=True, returnByValue=True)

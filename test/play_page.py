@@ -3,13 +3,14 @@
 import functools
 import hashlib
 import http.server
+import itertools
 import os
 import re
 import threading
 import time
 from pathlib import Path
 
-from browser import chromium
+from browser import PATIENCE_SECONDS, PageGone, chromium
 from sheets import WIDTH, waiter
 from unpack_takeout import stacked, take_out
 
@@ -33,7 +34,13 @@ STEPPER = """
 
 
 class Handler(http.server.SimpleHTTPRequestHandler):
-    """This is what `python3 -m http.server` runs."""
+    """This is what `python3 -m http.server` runs, but a file can be held up for an interruption."""
+
+    interruptions = {}
+
+    def do_GET(self):
+        self.interruptions.pop(self.path, lambda: None)()
+        super().do_GET()
 
     def log_message(self, *_):
         pass
@@ -43,6 +50,7 @@ def serve_page():
     readme = (Path(__file__).parent.parent / "README.md").read_text(encoding="utf-8")
     [page] = re.findall(r"```html\n(.*?)```", readme, re.DOTALL)
     FOLDER.mkdir()
+    (FOLDER / "elsewhere.html").write_text("Another page.", encoding="utf-8")
     (FOLDER / "index.html").write_text(page, encoding="utf-8")
     handler = functools.partial(Handler, directory=FOLDER)
     server = http.server.ThreadingHTTPServer(("127.0.0.1", 0), handler)
@@ -72,7 +80,11 @@ def film_of(dinner, scale):
 
 
 def check_plays(tab, dinner, scale, when):
-    wrong = sum(shown != wanted for shown, wanted in zip(tab.evaluate("play()"), film_of(dinner, scale)))
+    try:
+        film = tab.evaluate("play()")
+    except PageGone:  # A page may start over, once.
+        film = tab.evaluate("play()")
+    wrong = sum(shown != wanted for shown, wanted in zip(film, film_of(dinner, scale), strict=True))
     assert wrong == 0, f"after {when}, {wrong} of the 300 frames are wrong for {dinner[0]}"
 
 
@@ -90,7 +102,50 @@ def check_reloads(tab, url):
     check_plays(tab, HOT_DOG, 2, "a hard reload")
 
 
+def check_every_arrival(tab, url):
+    """Each takeout differs from the last. A server's dates are in whole seconds, and a copied
+    folder may have older ones, so a new takeout needn't look newer."""
+    def come_from_elsewhere(arrive):
+        tab.visit(f"{url}elsewhere.html")
+        arrive()
+
+    arrivals = {
+        "a visit": lambda: come_from_elsewhere(lambda: tab.visit(url)),
+        "a reload": lambda: tab.load("Page.reload"),
+        "a hard reload": lambda: tab.load("Page.reload", ignoreCache=True),
+        "going back": lambda: come_from_elsewhere(tab.go_back),
+    }
+    dinners, scales = itertools.cycle([PEAS, HOT_DOG]), itertools.cycle([1, 1, 3])
+    keys = itertools.cycle(["ff00ff", "00ff00", "000000", "1a1a1a", "151516"])
+    date = time.time() - 24 * HOUR
+    for change, (arrival, arrive) in itertools.product([HOUR, 0, -HOUR], arrivals.items()):
+        dinner, scale, date = next(dinners), next(scales), date + change
+        put_in_folder(dinner, scale, next(keys), date)
+        arrive()
+        check_plays(tab, dinner, scale, f"{arrival}, with files {change} s newer")
+
+
+def check_takeout_while_loading(tab):
+    for file in ["/room.ppm", "/side-dish.ppm"]:
+        put_in_folder(HOT_DOG, 1, "ff00ff", time.time())
+        Handler.interruptions[file] = lambda: put_in_folder(PEAS, 1, "00ff00", time.time())
+        tab.load("Page.reload")
+        check_plays(tab, PEAS, 1, f"a takeout while {file} was loading")
+
+
+def check_unfinished_takeout(tab):
+    (FOLDER / "atlas.json").unlink()
+    tab.load("Page.reload")
+    deadline = time.monotonic() + PATIENCE_SECONDS
+    while "There's no atlas.json" not in tab.evaluate("document.body.innerText"):
+        assert time.monotonic() < deadline, "the page doesn't say that the takeout is unfinished"
+        time.sleep(0.05)
+
+
 with chromium() as tab:
     url = serve_page()
     tab.send("Page.addScriptToEvaluateOnNewDocument", source=STEPPER)
     check_reloads(tab, url)
+    check_every_arrival(tab, url)
+    check_takeout_while_loading(tab)
+    check_unfinished_takeout(tab)
