@@ -20,6 +20,7 @@
 13. **The key changes nothing but the cut-outs' background and the atlas's `"key"`.** It's the same dinner, with the same drawings, and a takeout prints the same.
 14. **Without `--key`, the key is magenta.** Then, and with `--key ff00ff`, the ten sheets are byte for byte what they were before there was a choice.
 15. **With one takeout at a time, any atlas that it leaves is true of the sheets beside it, however it ends.** Once it has replaced any sheet, the folder has no atlas.json until all ten are saved, whether it then fails, is interrupted or is killed. Power cuts aren't covered.
+16. **README.md's page plays the takeout that's in the folder when I load it,** on any visit, reload or hard reload, with the browser's cache on as usual.
 
 ## Other rules
 - A dish's name may be typed in any case, with spaces or hyphens, and with “&” for “and”, even with no spaces around it. The menu doesn't give away what it becomes.
@@ -33,6 +34,7 @@
 - A key is six hex digits, in either case, with or without one leading “#”. Anything else is a bad command line whose message names `--key`, and so is one of the six food grays. `order` neither takes nor offers the option.
 - The atlas always has the key, as three numbers. It's clear only in the cut-outs: the room, the table and the titles are solid, even where they have that color.
 - The atlas's film lists a layer even where its frame is empty, as the food's is before the cover rises.
+- If the folder has no atlas, README.md's page says so and plays nothing. If another takeout finishes while it's loading, it starts over.
 - A takeout is saved, printed and refused by the same rules as an order, which follow.
 - A takeout removes the earlier atlas just before it saves its first sheet, and never removes any other file. If it can't, as when a folder with files in it has that name, it exits with 1, names atlas.json and changes no sheet. An empty folder in the atlas's place is removed, and so is a link, but not what it leads to. An order never touches an atlas.
 - An order replaces the files of an earlier one in the same folder, and leaves other files alone.

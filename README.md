@@ -77,9 +77,20 @@ At each tick of `film`, copy each layer's box from its sheet to the same place o
 ```html
 <canvas></canvas>
 <script type="module">
+  // Whatever the browser has kept may be from an earlier takeout: a file, or this page after Back.
+  const fetchFresh = (file) => fetch(file, { cache: "no-store" });
+  addEventListener("pageshow", (event) => event.persisted && location.reload());
+
+  async function readAtlas() {
+    const response = await fetchFresh("atlas.json");
+    if (response.ok) return response.text();
+    document.body.textContent = "There's no atlas.json. Reload when a takeout has finished.";
+    throw new Error(response.statusText);
+  }
+
   // Reads a PPM, and makes the key color clear, if it's given one.
   async function load(file, key) {
-    const bytes = new Uint8Array(await (await fetch(file)).arrayBuffer());
+    const bytes = new Uint8Array(await (await fetchFresh(file)).arrayBuffer());
     const [, width, height] = String.fromCharCode(...bytes.subarray(0, 20)).split(/\s/).map(Number);
     const rgb = bytes.subarray(-3 * width * height);
     const image = new ImageData(width, height);
@@ -90,7 +101,8 @@ At each tick of `film`, copy each layer's box from its sheet to the same place o
     return createImageBitmap(image);
   }
 
-  const atlas = await (await fetch("atlas.json")).json();
+  const atlasText = await readAtlas();
+  const atlas = JSON.parse(atlasText);
   const key = atlas.key ?? [255, 0, 255];  // A takeout from before --key doesn't name its magenta.
   const solid = new Set(atlas.film.map(([[name]]) => name));
   const images = {};
@@ -111,10 +123,14 @@ At each tick of `film`, copy each layer's box from its sheet to the same place o
   }
 
   let tick = 0;
-  setInterval(() => {
+  function advance() {
     for (const [name, frame] of atlas.film[tick]) draw(name, frame);
     tick = (tick + 1) % atlas.film.length;
-  }, 1000 / atlas.fps);
+  }
+
+  // If a takeout ran while the sheets were loading, some of them may be its own.
+  if ((await readAtlas()) === atlasText) setInterval(advance, 1000 / atlas.fps);
+  else location.reload();
 </script>
 ```
 
@@ -183,6 +199,7 @@ No proof rules out a panic, or says what a drawing looks like.
 
 **Judged by eye:** that the dishes and the people are recognizable. src/approved.tests has fingerprints of every dish on one plating, of every loop of mischief and of five whole dinners, so a test fails if one of their pixels changes.
 
-The page above that plays a takeout was tried by hand, and has no test.
+**Only tested,** in Chromium, on two dinners:
+- The page above draws all 300 frames of the takeout that's in the folder, pixel for pixel. That's after a visit, a reload, a hard reload or Back, whatever the files' dates, and after a takeout that ran while it was loading. Its pace was only checked by hand.
 
-The scripts in test/ need python3.
+The scripts in test/ need python3. Those that use a browser are skipped if there's no `chromium`.
