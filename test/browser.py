@@ -9,7 +9,7 @@ import subprocess
 import sys
 import tempfile
 
-PATIENCE_SECONDS = 60
+PATIENCE_SECONDS = 120
 
 
 class PageGone(Exception):

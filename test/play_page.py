@@ -142,10 +142,11 @@ def check_unfinished_takeout(tab):
         time.sleep(0.05)
 
 
-with chromium() as tab:
-    url = serve_page()
-    tab.send("Page.addScriptToEvaluateOnNewDocument", source=STEPPER)
-    check_reloads(tab, url)
-    check_every_arrival(tab, url)
-    check_takeout_while_loading(tab)
-    check_unfinished_takeout(tab)
+if __name__ == "__main__":
+    with chromium() as tab:
+        url = serve_page()
+        tab.send("Page.addScriptToEvaluateOnNewDocument", source=STEPPER)
+        check_reloads(tab, url)
+        check_every_arrival(tab, url)
+        check_takeout_while_loading(tab)
+        check_unfinished_takeout(tab)
