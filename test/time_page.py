@@ -6,7 +6,7 @@ Both are in the page's own processor time, so a slow or busy machine doesn't cha
 import time
 
 from browser import chromium
-from play_page import HOT_DOG, STEPPER, put_in_folder, serve_page
+from play_page import HOT_DOG, PEAS, STEPPER, check_plays, put_in_folder, serve_page
 
 # Loads the sheets by way of small arrays for each pixel. At scale 8, that takes about 11 seconds,
 # and the page may take a third as long.
@@ -36,6 +36,7 @@ def check_start(tab, url, allowed, dinner, scale, key):
     put_in_folder(dinner, scale, key, time.time())
     taken = seconds_until(tab, url, "started")
     assert taken <= allowed, f"at scale {scale}, it took {taken:.1f} s to start, not {allowed:.1f} s"
+    check_plays(tab, dinner, scale, f"a visit at scale {scale}")
 
 
 with chromium() as tab:
@@ -45,3 +46,6 @@ with chromium() as tab:
     put_in_folder(HOT_DOG, 8, "ff00ff", time.time())
     allowed = seconds_until(tab, f"{url}elsewhere.html", YARDSTICK) / 3
     check_start(tab, url, allowed, HOT_DOG, 8, "ff00ff")
+    check_start(tab, url, allowed, PEAS, 7, "1a1a1a")
+    check_start(tab, url, allowed, HOT_DOG, 6, "151516")
+    check_start(tab, url, allowed, PEAS, 5, "00ff00")
