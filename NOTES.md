@@ -35,6 +35,7 @@
 - The atlas always has the key, as three numbers. It's clear only in the cut-outs: the room, the table and the titles are solid, even where they have that color.
 - The atlas's film lists a layer even where its frame is empty, as the food's is before the cover rises.
 - If the folder has no atlas, README.md's page says so and plays nothing. If another takeout finishes while it's loading, it starts over.
+- At scale 8, README.md's page starts in a third of 11 seconds or less, and it stays easy to read.
 - A takeout is saved, printed and refused by the same rules as an order, which follow.
 - A takeout removes the earlier atlas just before it saves its first sheet, and never removes any other file. If it can't, as when a folder with files in it has that name, it exits with 1, names atlas.json and changes no sheet. An empty folder in the atlas's place is removed, and so is a link, but not what it leads to. An order never touches an atlas.
 - An order replaces the files of an earlier one in the same folder, and leaves other files alone.

@@ -94,9 +94,16 @@ At each tick of `film`, copy each layer's box from its sheet to the same place o
     const [, width, height] = String.fromCharCode(...bytes.subarray(0, 20)).split(/\s/).map(Number);
     const rgb = bytes.subarray(-3 * width * height);
     const image = new ImageData(width, height);
-    for (let i = 0; i < width * height; i++) {
-      const [r, g, b] = rgb.subarray(3 * i, 3 * i + 3);
-      if (!key || r !== key[0] || g !== key[1] || b !== key[2]) image.data.set([r, g, b, 255], 4 * i);
+    const rgba = image.data;
+
+    // At scale 8, this runs 144 million times in all, so it mustn't make an array for each pixel.
+    for (let from = 0, to = 0; from < rgb.length; from += 3, to += 4) {
+      const r = rgb[from], g = rgb[from + 1], b = rgb[from + 2];
+      if (key && r === key[0] && g === key[1] && b === key[2]) continue;
+      rgba[to] = r;
+      rgba[to + 1] = g;
+      rgba[to + 2] = b;
+      rgba[to + 3] = 255;
     }
     return createImageBitmap(image);
   }
@@ -201,5 +208,6 @@ No proof rules out a panic, or says what a drawing looks like.
 
 **Only tested,** in Chromium, on two dinners:
 - The page above draws all 300 frames of the takeout that's in the folder, pixel for pixel. That's after a visit, a reload, a hard reload or Back, whatever the files' dates, and after a takeout that ran while it was loading. Its pace was only checked by hand.
+- At scales 5 to 8, it starts within a third of the time that copying each pixel by way of small arrays takes at 8. That's measured in processor time.
 
 The scripts in test/ need python3. Those that use a browser are skipped if there's no `chromium`.
