@@ -1,4 +1,5 @@
 """Drives a headless Chromium, with its cache on as usual. The scripts that need a browser share this."""
+import base64
 import contextlib
 import json
 import os
@@ -66,6 +67,21 @@ class Tab:
         reply = self.send("Runtime.evaluate", expression=script, awaitPromise=True, returnByValue=True)
         assert "exceptionDetails" not in reply, reply["exceptionDetails"]
         return reply["result"].get("value")
+
+    def screenshot(self, width, height):
+        """Returns the grays that a window of this size shows."""
+        self.send(
+            "Emulation.setDeviceMetricsOverride",
+            width=width, height=height, deviceScaleFactor=1, mobile=False,
+        )
+        png = self.send("Page.captureScreenshot")["data"]
+        return base64.b64decode(self.evaluate(f"""(async () => {{
+          const picture = await createImageBitmap(new Blob([Uint8Array.fromBase64("{png}")]));
+          const context = new OffscreenCanvas(picture.width, picture.height).getContext("2d");
+          context.drawImage(picture, 0, 0);
+          const rgba = context.getImageData(0, 0, picture.width, picture.height).data;
+          return new Uint8Array(rgba).toBase64();
+        }})()"""))[1::4]
 
 
 @contextlib.contextmanager
