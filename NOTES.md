@@ -28,6 +28,7 @@
 - A seed is a whole number from 0 to 2^64 - 1.
 - Plating varies only the dish as it's ordered. A dish's result, and so its bill, is the same for every seed.
 - The film runs: the order, the reply, the walk twice, the cover, a pause on the dish, the transformation, the mischief three times, the double take, the last word, and then each dish's picture for ten frames, followed by its chart. That makes 300 frames.
+- At widths from 64 up, film.svg has no stripes and isn't dimmed: nine seconds into peas and carrots on seed 11, its mean gray is within 5% of 130. At actual size and at whole multiples, it's the sheets' frames pixel for pixel. That film may be at most 8,615,918 bytes, which is twice its size when it was drawn in strokes.
 - Every squad in the march can be seen at scale 1, for every dish. The pale squads march along the table's far edge, against the curtain, and the darker ones on the plate.
 - The diner's hat leaps clear of his head, and hangs whole in the air beside him until the double take ends.
 - A takeout's room, table and titles fill their frames. Its other sheets are cut-outs in the six food grays, with no scenery or fringe, and the diner is whole behind his dish.

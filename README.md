@@ -207,6 +207,7 @@ No proof rules out a panic, or says what a drawing looks like.
 **Judged by eye:** that the dishes and the people are recognizable. src/approved.tests has fingerprints of every dish on one plating, of every loop of mischief and of five whole dinners, so a test fails if one of their pixels changes.
 
 **Only tested,** in Chromium, on two dinners:
+- film.svg has no stripes and isn't dimmed at any width from 64 to 127, or at a few larger ones, and it's the sheets' frames pixel for pixel at whole multiples. That's on a sample of its frames.
 - The page above draws all 300 frames of the takeout that's in the folder, pixel for pixel. That's after a visit, a reload, a hard reload or Back, whatever the files' dates, and after a takeout that ran while it was loading. Its pace was only checked by hand.
 - At scales 5 to 8, it starts within a third of the time that copying each pixel by way of small arrays takes at 8. That's measured in processor time.
 

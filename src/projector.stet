@@ -31,21 +31,21 @@ pub fn svg(reels: Reels) -> Text {
 
 fn picture(frame: Frame, top: Int) -> Text {
   var paths = List<Text>()
-  for gray, path in strokes(frame.grays) {
-    paths.push("<path stroke='#{gray.hex(2).repeat(3)}' d='{path}'/>")
+  for gray, path in outlines(frame.grays) {
+    paths.push("<path fill='#{gray.hex(2).repeat(3)}' d='{path}'/>")
   }
 
-  // A stroke is centered on its path, so the paths run along the middle of each row.
-  "<g transform='translate(0 {top}.5)'>{paths.join("")}</g>\n"
+  "<g transform='translate(0 {top})'>{paths.join("")}</g>\n"
 }
 
-// Returns a path for each gray, with a horizontal stroke for each run of it.
-fn strokes(grays: [u8]) -> Map<u8, Text> {
+// Returns a path for each gray, with a rectangle for each run of it, which the fill closes.
+// Strokes would be shorter, but a browser fades one that's thinner than a pixel of the screen.
+fn outlines(grays: [u8]) -> Map<u8, Text> {
   var paths = Map<u8, Text>()
   for y, row in grays.chunks(stage.width) {
     var x = 0
     for run in row.chunks_by(gray => gray) {
-      paths.get_or_insert(run[0], "").add("M{x} {y}h{run.size}")
+      paths.get_or_insert(run[0], "").add("M{x} {y}h{run.size}v1h-{run.size}")
       x += run.size
     }
   }

@@ -2,10 +2,11 @@ import ./dinner { Dinner }
 import ./reels as studio
 import ./running_order { Reel }
 
-test "runs of one gray become strokes" {
+test "runs of one gray become rectangles" {
   var grays = List.filled(2 * stage.width, u8(8))
   grays[stage.width + 5] = 200
-  expect strokes(grays) == Map.of_pairs([(u8(8), "M0 0h128M0 1h5M6 1h122"), (200, "M5 1h1")])
+  expect outlines(grays)
+    == Map.of_pairs([(u8(8), "M0 0h128v1h-128M0 1h5v1h-5M6 1h122v1h-122"), (200, "M5 1h1v1h-1")])
 }
 
 test "the film shows every shot for its length, and never cuts a loop short" {

@@ -1,5 +1,6 @@
 #!/usr/bin/env python3
 """Plays film.svg by SVG's rules, and compares each moment of it with the saved sheets."""
+import os
 import re
 from xml.etree import ElementTree
 
@@ -41,11 +42,11 @@ def paint(groups):
     rows = {}
     for group in groups:
         assert (group.tag, list(group.attrib)) == (SVG + "g", ["transform"])
-        [top] = numbers(r"translate\(0 (\d+)\.5\)", group.get("transform"))
+        [top] = numbers(r"translate\(0 (\d+)\)", group.get("transform"))
         for path in group:
-            assert (path.tag, sorted(path.attrib)) == (SVG + "path", ["d", "stroke"])
-            [gray] = numbers(r"#(\w\w)\1\1", path.get("stroke"), base=16)
-            assert re.fullmatch(r"(M\d+ \d+h\d+)+", path.get("d"))
+            assert (path.tag, sorted(path.attrib)) == (SVG + "path", ["d", "fill"])
+            [gray] = numbers(r"#(\w\w)\1\1", path.get("fill"), base=16)
+            assert re.fullmatch(r"(M\d+ \d+h(\d+)v1h-\2)+", path.get("d"))
             for run in re.findall(r"M(\d+) (\d+)h(\d+)", path.get("d")):
                 x, y, length = map(int, run)
                 if top + y not in rows:
@@ -87,3 +88,6 @@ if __name__ == "__main__":
     check_film("peas and carrots", 7)
     check_film("hot dog", 0)
     check_film("mug of juice", 2**64 - 1)
+
+    check_film("peas and carrots", 11)
+    assert os.path.getsize("dinner/film.svg") <= 2 * 4_307_959, "it's over twice its size in strokes"
