@@ -1,9 +1,5 @@
 # Notes
 
-## Open questions
-- **Is it right to refuse a food gray as the key?** The ticket for `--key` rules out no color, but the cut-outs are drawn in 151515, 434343, 6f6f6f, 9f9f9f, cdcdcd and f7f7f7. On one of those, part of each drawing would be taken for background, which breaks rules 10, 11 and 12. So those six are refused for now.
-- **Should the scenery's other grays, such as 303030, be refused too?** They're allowed, since the key applies only to the cut-outs. A tool that keys the room, the table and the titles as well would make holes in them.
-
 ## Rules that must always hold
 1. **The kitchen wastes nothing.** Every frame of a transformation shows exactly as many food pixels in each gray as the dish that was ordered, however the film flickers. A transformation is the 48 frames from the first tremble to the finished result. The cover and the mischief needn't keep its count of pixels.
 2. **The bill is honest.** Its numbers are what I get by counting the pixels of the two dishes beside it. Each chart has its own dish's name, and its bars are to scale.
@@ -33,6 +29,7 @@
 - The diner's hat leaps clear of his head, and hangs whole in the air beside him until the double take ends.
 - A takeout's room, table and titles fill their frames. Its other sheets are cut-outs in the six food grays, with no scenery or fringe, and the diner is whole behind his dish.
 - A key is six hex digits, in either case, with or without one leading “#”. Anything else is a bad command line whose message names `--key`, and so is one of the six food grays. `order` neither takes nor offers the option.
+- The scenery's grays are allowed as keys, with no warning.
 - The atlas always has the key, as three numbers. It's clear only in the cut-outs: the room, the table and the titles are solid, even where they have that color.
 - The atlas's film lists a layer even where its frame is empty, as the food's is before the cover rises.
 - If the folder has no atlas, README.md's page says so and plays nothing. If another takeout finishes while it's loading, it starts over.
@@ -43,5 +40,5 @@
 - Words in a dish stay upright and readable when it's drawn small.
 - An order prints nothing until all of its files are saved.
 - A bad command line or an unknown dish exits with 2, and changes nothing. A file that can't be saved exits with 1, and the sheets before it stay.
-- Two orders for one folder don't take turns, and an order that fails or is stopped isn't undone. Either may leave files from two dinners.
+- Two orders or takeouts running at once in one folder don't take turns, and one that fails or is stopped isn't undone. Either may leave files from two dinners. Rule 15 doesn't cover two at once, whose sheets may disagree with the atlas.
 - What the review named as only tested, which README.md lists, may stay only tested.

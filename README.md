@@ -68,7 +68,9 @@ atlas.json has these fields. Its sizes and places are in saved pixels, after sca
 
 A frame's box is the smallest `[x, y, width, height]` that holds all of its drawing, measured from that frame's top left. In a cut-out, that's all that isn't the key color, and in a solid sheet it's the whole frame. An empty frame has `null`.
 
-A takeout removes the earlier atlas.json before it saves any sheet, and saves its own last. So one that fails or is stopped may leave sheets from two dinners, but never with an atlas beside them. That doesn't cover a power cut. If the earlier atlas can't be removed, it exits with 1 and changes no sheet.
+A takeout removes the earlier atlas.json before it saves any sheet, and saves its own last. So one that fails or is stopped may leave sheets from two dinners, but never with an atlas beside them. If the earlier atlas can't be removed, it exits with 1 and changes no sheet.
+
+That doesn't cover a power cut, or two takeouts running at once in one folder. They don't take turns, and their sheets may then disagree with the atlas, so give each its own `--out`.
 
 ### Playing a takeout
 
