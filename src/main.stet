@@ -183,6 +183,9 @@ fn main() -> u8 {
   claim never uses Random except [draw_seed]
   claim never uses draw_seed except [take_order]
 
+  // What these two claim about saving and removing holds for the whole program.
+  claim never uses files except [serve, hand_over]
+
   // A print ends the program if its reader has gone, so one mustn't come before a save.
   claim before io.save(_, _, _) { Console.print never called }
 
