@@ -3,7 +3,6 @@
 // If one of these tests fails, order that dish or seed and look at the sheets. Copy the new
 // fingerprint from the failure only if you meant the change and can still tell what everything is.
 import crc
-import random
 import ./beat
 import ./diner { Hat }
 import ./dinner { Dinner }
@@ -49,8 +48,7 @@ table approved_food(dish: Dish) -> (Str, Str) {
 
 test "every dish looks as it did when it was approved" {
   dish = each(Dish.all)
-  var rng = random.stream(1, 1)
-  ordered = grays_of(kitchen.prepare(dish, Dinner.new(1).plating, edit rng).ordered)
+  ordered = grays_of(Dinner.new(1, dish).meal().ordered)
   mischief = beat.all().flat_map(now => grays_of(kitchen.as_said(dish, now)))
   expect fingerprint(ordered) == approved_food(dish).0
   expect fingerprint(mischief) == approved_food(dish).1

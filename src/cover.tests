@@ -1,12 +1,9 @@
-import random
 import ./dinner { Dinner }
-import ./kitchen
 import ./menu { Dish }
 
 test "the cover hides all the food at first, and none at the end" {
   dinner = Dinner.new(3, each(Dish.all))
-  var rng = random.new(3)
-  food = kitchen.prepare(dinner.dish, dinner.plating, edit rng).ordered
+  food = dinner.meal().ordered
   table = dinner.setting.scene()
   frames = unveiling(table, food, each(Dignity.all))
   expect frames[0].1.size() == 0

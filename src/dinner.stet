@@ -2,7 +2,7 @@
 import random { Rng }
 import ./diner { Diner, Hat }
 import ./face { Face, Hair, Nose, Whiskers }
-import ./kitchen { Garnish, Pile, Plating }
+import ./kitchen { Garnish, Meal, Pile, Plating }
 import ./menu { Dish }
 import ./place_setting { Cloth, PlaceSetting, Rim }
 import ./waiter { Dignity, Waiter }
@@ -47,8 +47,15 @@ pub fn Dinner.new(seed: u64, order: Dish? = none, dignity: Dignity? = none) -> D
   dinner
 }
 
-// Scatters the crumbs, and then flickers the film.
-pub fn Dinner.luck(self) -> Rng { random.stream(@seed, 1) }
+// The food that's on the plate, whether the dinner is filmed or taken out.
+pub fn Dinner.meal(self) -> Meal { @meal_and_luck().0 }
+
+// A dinner's luck scatters its crumbs first. What's left of it then flickers the film.
+pub fn Dinner.meal_and_luck(self) -> (Meal, Rng) {
+  var luck = random.stream(@seed, 1)
+  meal = kitchen.prepare(@dish, @plating, edit luck)
+  (meal, luck)
+}
 
 fn pick_face(edit rng: Rng) -> Face {
   Face {

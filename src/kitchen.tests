@@ -1,13 +1,8 @@
 import ./dinner { Dinner }
 import ./transformation { trembling }
 
-fn meal_for(dish: Dish, seed: Int) -> Meal {
-  var rng = random.new(seed)
-  prepare(dish, Dinner.new(u64(seed)).plating, edit rng)
-}
-
 test "the order and the result have the same pixels in different places" {
-  meal = meal_for(each(Dish.all), each(0..3))
+  meal = Dinner.new(u64(each(0..3)), each(Dish.all)).meal()
   expect meal.ordered.cells != meal.said.cells
   expect meal.ordered.cells.filter_map(cell => cell?.gray).sorted()
     == meal.said.cells.filter_map(cell => cell?.gray).sorted()
@@ -40,5 +35,6 @@ test "every plating of every dish is in the frame, with room to tremble and few 
 }
 
 test "seeds vary the plating" {
-  expect Set.of(List.filled_by(8, seed => meal_for(:boiled_sole, seed).ordered.layout())).size == 8
+  meals = List.filled_by(8, seed => Dinner.new(u64(seed), :boiled_sole).meal())
+  expect Set.of(meals.map(meal => meal.ordered.layout())).size == 8
 }

@@ -73,9 +73,8 @@ pub fn shoot(dinner: Dinner) -> Reels {
     frame.shows(dinner.waiter.walking(Beat { step }))
   }
 
-  var rng = dinner.luck()
+  var (meal, rng) = dinner.meal_and_luck()
   table = dinner.setting.scene()
-  meal = kitchen.prepare(dinner.dish, dinner.plating, edit rng)
   mischief = beat.all().map(now => kitchen.as_said(dinner.dish, now))
   double_take = dinner.diner.double_take(dinner.dish, dinner.setting)
   Reels {

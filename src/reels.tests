@@ -90,8 +90,7 @@ test "each bill names the picture beside it, and charts what a count of it gives
   dish = each(Dish.all)
   dinner = Dinner.new(u64(Int(dish)), dish)
   var rng = random.new(1)
-  meal = kitchen.prepare(dish, dinner.plating, edit rng)
-  frames = bill_sheet(dish, dinner.setting.scene(), meal, edit rng).frames
+  frames = bill_sheet(dish, dinner.setting.scene(), dinner.meal(), edit rng).frames
   expect_honest_bill(frames[0], frames[1], dish.ordered, "before")
   expect_honest_bill(frames[2], frames[3], dish.said, "after")
 }

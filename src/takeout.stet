@@ -41,8 +41,7 @@ pub fn pack(dinner: Dinner) -> List<Sheet> {
     }
   }
 
-  var rng = dinner.luck()
-  meal = kitchen.prepare(dinner.dish, dinner.plating, edit rng)
+  meal = dinner.meal()
   Sprite.all.map(sprite => {
     frames = frames_of(sprite, dinner, meal)
     Sheet { name: sprite.label, columns: min(frames.size, most_columns), frames }

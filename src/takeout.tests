@@ -63,8 +63,7 @@ test "the layers of every frame stack up to that frame of the film" {
   dish = each(Dish.all)
   dinner = Dinner.new(u64(200 + Int(dish)), dish, Dignity.all[Int(dish) % Dignity.all.size])
   (sheets, footage) = (pack(dinner), reels.shoot(dinner))
-  var rng = dinner.luck()
-  _ = kitchen.prepare(dish, dinner.plating, edit rng)
+  var rng = dinner.meal_and_luck().1
   for reel in Reel.all {
     for index, wanted in footage.frames(reel) {
       (scene, is_food) = stacked(sheets, layers(reel, index))

@@ -5,10 +5,7 @@ import ./menu { Dish }
 import ./place_setting { Cloth, PlaceSetting, Rim }
 
 // The frames in which all of the pixels are in their squads.
-fn march_of(dish: Dish) -> List<Serving> {
-  var rng = random.stream(1, 1)
-  copy transformation(kitchen.prepare(dish, Dinner.new(1).plating, edit rng))[19..32]
-}
+fn march_of(dish: Dish) -> List<Serving> { copy transformation(Dinner.new(1, dish).meal())[19..32] }
 
 fn neighbors(cell: Cell) -> List<Cell> {
   [(-1, 0), (1, 0), (0, -1), (0, 1)].filter_map(
