@@ -1,7 +1,9 @@
 // An itemized bill, which charts a dish's pixels by shade.
 import ./drawing { Drawing, block, group, line, polygon, stamped }
 import ./film { Scene }
+import ./kitchen { Meal }
 import ./lettering { centered, lettered, width_of }
+import ./menu { Dish }
 import ./serving { Serving }
 import ./shade { Shade }
 
@@ -10,7 +12,32 @@ const right = 114.0
 const bar_start = 48.0
 const longest_bar = 42
 
-pub fn bill(title: Str, stage_of_meal: Str, food: Serving) -> Scene {
+// The dish before its transformation, or after it. A chart prints this name beside its total.
+pub type Side = before | after
+
+pub fn Side.food(self, meal: Meal) -> read Serving {
+  match self {
+    :before => meal.ordered
+    :after => meal.said
+  }
+}
+
+fn Side.title(self, dish: Dish) -> Str {
+  match self {
+    :before => dish.ordered
+    :after => dish.said
+  }
+}
+
+pub type Page = picture(Side) | chart(Side)
+
+// The frames of the bill's sheet.
+pub const pages: List<Page> = [:picture(:before), :chart(:before), :picture(:after), :chart(:after)]
+
+pub fn Page.frame(self) -> Int { pages.find(self) else panic("the bill has every page") }
+
+pub fn chart(side: Side, dish: Dish, meal: Meal) -> Scene {
+  food = side.food(meal)
   largest = Shade.all.map(shade => food.count(shade)).max() else panic("there are shades")
   items = Shade.all.map(shade => {
     count = food.count(shade)
@@ -21,10 +48,10 @@ pub fn bill(title: Str, stage_of_meal: Str, food: Serving) -> Scene {
 
   Scene.painted((_, _) => 48).plus(group([
     paper(),
-    centered(title, :ink).at(64, 7),
+    centered(side.title(dish), :ink).at(64, 7),
     stamped(line("{left},0 {right},0", :slate), "0,18 0,76"),
     group(items),
-    item("Pixels {stage_of_meal}", food.size()).at(0, 79),
+    item("Pixels {side.name}", food.size()).at(0, 79),
   ]))
 }
 

@@ -7,21 +7,36 @@ import ./menu { Dish }
 const text_width = 96
 const line_height = 12
 
+// In the order that they're shown.
+pub type Speech = order | reply | last_word
+
+// A card is still, but it takes a few frames to flicker.
+pub const frames_per_card = 4
+
+// Where this speech starts on the cards' sheet.
+pub fn Speech.first_frame(self) -> Int { Int(self) * frames_per_card }
+
+pub fn Speech.at_frame(frame: Int) -> Speech { Speech.all[frame / frames_per_card] }
+
 // The dish's name gets a line to itself, so that the swap is easy to see.
-pub fn diners_order(dish: Dish) -> List<Text> { ["“{dish.ordered},", "please.”"] }
-
-pub fn waiters_reply(dish: Dish) -> List<Text> { ["“{dish.said},", "very good.”"] }
-
-// The lines are as even as they can be without taking another.
-pub fn last_word(dish: Dish) -> List<Text> {
-  speech = "“{dish.remark}”"
-  line_count = wrapped(speech, text_width).size
-  var width = text_width
-  while width > 0 and wrapped(speech, width - 1).size == line_count { width -= 1 }
-  wrapped(speech, width)
+pub fn Speech.lines(self, dish: Dish) -> List<Text> {
+  match self {
+    :order => ["“{dish.ordered},", "please.”"]
+    :reply => ["“{dish.said},", "very good.”"]
+    :last_word => evenly_wrapped("“{dish.remark}”")
+  }
 }
 
-pub fn card(lines: [Text]) -> Scene {
+// The lines are as even as they can be without taking another.
+fn evenly_wrapped(text: Str) -> List<Text> {
+  line_count = wrapped(text, text_width).size
+  var width = text_width
+  while width > 0 and wrapped(text, width - 1).size == line_count { width -= 1 }
+  wrapped(text, width)
+}
+
+pub fn card(speech: Speech, dish: Dish) -> Scene {
+  lines = speech.lines(dish)
   top = 2 - lines.size * line_height / 2
   var art: List<Drawing> = [border()]
   for index, text in lines {
@@ -45,15 +60,13 @@ fn border() -> Drawing {
 }
 
 test "the waiter's card reads as the brief has it" {
-  expect waiters_reply(:peas_and_carrots) == ["“Keys and parrots,", "very good.”"]
+  expect Speech.reply.lines(:peas_and_carrots) == ["“Keys and parrots,", "very good.”"]
 }
 
 test "every speech fits inside the border" {
-  dish = each(Dish.all)
-  for speech in [diners_order(dish), waiters_reply(dish), last_word(dish)] {
-    expect speech.size <= 4
-    expect speech.all(text => lettering.width_of(text) <= text_width)
-  }
+  lines = each(Speech.all).lines(each(Dish.all))
+  expect lines.size <= 4
+  expect lines.all(text => lettering.width_of(text) <= text_width)
 }
 
-expect last_word(:peas_and_carrots) == ["“They repeat", "on one, sir.”"]
+expect Speech.last_word.lines(:peas_and_carrots) == ["“They repeat", "on one, sir.”"]

@@ -2,7 +2,7 @@
 import cli
 import io
 import ./atlas
-import ./cards
+import ./cards { Speech }
 import ./dinner { Dinner }
 import ./key_color { KeyColor, magenta }
 import ./menu
@@ -170,8 +170,8 @@ fn hand_over(dinner: Dinner, folder: Path, scale: Scale, key: KeyColor) uses fil
 fn atlas_in(folder: Path) -> Path { "{folder}/atlas.json" }
 
 fn announce(dinner: Dinner, sheets: [Sheet]) {
-  Console.print("{cards.diners_order(dinner.dish).join(" ")} (seed {dinner.seed})")
-  Console.print(cards.waiters_reply(dinner.dish).join(" "))
+  Console.print("{Speech.order.lines(dinner.dish).join(" ")} (seed {dinner.seed})")
+  Console.print(Speech.reply.lines(dinner.dish).join(" "))
   for sheet in sheets {
     Console.print("  {sheet.name}.ppm: {sheet.frames.size} frames, {sheet.columns} to a row")
   }

@@ -1,8 +1,8 @@
 // Shoots each part of a dinner as a sheet of frames.
 import random { Rng }
 import ./beat { Beat }
-import ./bill { bill }
-import ./cards
+import ./bill
+import ./cards { Speech, frames_per_card }
 import ./cover { unveiling }
 import ./dinner { Dinner }
 import ./film { Frame, Scene }
@@ -135,22 +135,16 @@ fn bill_sheet(dish: Dish, table: Scene, meal: Meal, edit rng: Rng) -> Sheet {
   claim result.frames[0].is_set_in(table) and result.frames[2].is_set_in(table)
   claim result.frames[2].serves(meal.said)
 
-  frames = [
-    film.shoot_food(table, meal.ordered, edit rng),
-    film.shoot(bill(dish.ordered, "before", meal.ordered), edit rng),
-    film.shoot_food(table, meal.said, edit rng),
-    film.shoot(bill(dish.said, "after", meal.said), edit rng),
-  ]
+  frames = bill.pages.map(page => match page {
+    :picture(side) => film.shoot_food(table, side.food(meal), edit rng)
+    :chart(side) => film.shoot(bill.chart(side, dish, meal), edit rng)
+  })
 
   Sheet { name: "bill", columns: 2, frames }
 }
 
-// A card is still, but it takes a few frames to flicker.
-pub const frames_per_card = 4
-
 fn cards_sheet(dish: Dish, edit rng: Rng) -> Sheet {
-  speeches = [cards.diners_order(dish), cards.waiters_reply(dish), cards.last_word(dish)]
-  scenes = speeches.flat_map(speech => List.filled(frames_per_card, cards.card(speech)))
+  scenes = Speech.all.flat_map(speech => List.filled(frames_per_card, cards.card(speech, dish)))
   sheet_of("cards", frames_per_card, scenes, edit rng)
 }
 

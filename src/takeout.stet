@@ -1,13 +1,14 @@
 // Packs a dinner as the layers of its film, so that a game can use each by itself.
 import ./beat
-import ./bill { bill }
-import ./cards
+import ./bill { Side }
+import ./cards { Speech }
 import ./cover { unveiling }
 import ./diner { plate_beside_him }
 import ./dinner { Dinner }
-import ./film { Frame }
+import ./film { Frame, Scene }
 import ./kitchen { Meal }
-import ./reels
+import ./menu { Dish }
+import ./place_setting { PlaceSetting }
 import ./running_order { Reel }
 import ./shade { Shade }
 import ./sheet { Sheet }
@@ -29,6 +30,15 @@ pub table Sprite | label: Str  | loops: Bool {
 }
 
 const most_columns = 8
+
+// The frames of the table's sheet.
+type View = close_up | wide_shot
+
+// The frames of the titles' sheet.
+type Title = card(Speech) | chart(Side)
+
+const titles: List<Title> =
+  Speech.all.map(speech => Title.card(speech)) + Side.all.map(side => Title.chart(side))
 
 // Returns a sheet for each of `Sprite.all`.
 pub fn pack(dinner: Dinner) -> List<Sheet> {
@@ -59,14 +69,8 @@ fn frames_of(sprite: Sprite, dinner: Dinner, meal: Meal) -> List<Frame> {
   (dish, dignity) = (dinner.dish, dinner.waiter.dignity)
   match sprite {
     :room => beat.all().map(now => film.still(dining_room(now)))
-    :table => [film.still(dinner.setting.scene()), film.still(dinner.setting.wide_scene())]
-    :titles => [
-      film.still(cards.card(cards.diners_order(dish))),
-      film.still(cards.card(cards.waiters_reply(dish))),
-      film.still(cards.card(cards.last_word(dish))),
-      film.still(bill(dish.ordered, "before", meal.ordered)),
-      film.still(bill(dish.said, "after", meal.said)),
-    ]
+    :table => View.all.map(view => film.still(view.scene(dinner.setting)))
+    :titles => titles.map(title => film.still(title.scene(dish, meal)))
     :waiter => beat.all().map(now => film.cut_out(dinner.waiter.figure(now)))
     :cloche => List.filled_by(cover.length, frame => film.cut_out(cover.lifted(dignity, frame)))
     :unveiled => unveiling(dinner.setting.scene(), meal.ordered, dignity)
@@ -78,23 +82,44 @@ fn frames_of(sprite: Sprite, dinner: Dinner, meal: Meal) -> List<Frame> {
   }
 }
 
-// The sprites that make up a frame of a reel, from back to front, each with a frame of its own.
-pub fn layers(reel: Reel, frame: Int) -> List<(Sprite, Int)> {
-  match reel {
-    :cards => [(:titles, frame / reels.frames_per_card)]
-    :walk => [(:room, frame), (:waiter, frame)]
-    :cover => [(:table, 0), (:cloche, frame), (:unveiled, frame)]
-    :transformation => [(:table, 0), (:dish, frame)]
-    :mischief => [(:table, 0), (:result, frame)]
-    :double_take => [(:table, 1), (:diner, frame), (:side_dish, frame % beat.length)]
-    :bill => bill_layers(frame)
+fn View.scene(self, setting: PlaceSetting) -> Scene {
+  match self {
+    :close_up => setting.scene()
+    :wide_shot => setting.wide_scene()
   }
 }
 
-table bill_layers(frame: Int) -> List<(Sprite, Int)> {
-  0    => [(:table, 0), (:dish, 0)]
-  1    => [(:titles, 3)]
-  2    => [(:table, 0), (:result, 0)]
-  3    => [(:titles, 4)]
-  else => panic("the bill has four frames")
+fn Title.scene(self, dish: Dish, meal: Meal) -> Scene {
+  match self {
+    :card(speech) => cards.card(speech, dish)
+    :chart(side) => bill.chart(side, dish, meal)
+  }
+}
+
+// A sprite, and one of its frames.
+pub type Layer = (Sprite, Int)
+
+// The layers that make up a frame of a reel, from back to front.
+pub fn layers(reel: Reel, frame: Int) -> List<Layer> {
+  close_up = View.close_up.layer()
+  match reel {
+    :cards => [Title.card(Speech.at_frame(frame)).layer()]
+    :walk => [(:room, frame), (:waiter, frame)]
+    :cover => [close_up, (:cloche, frame), (:unveiled, frame)]
+    :transformation => [close_up, (:dish, frame)]
+    :mischief => [close_up, (:result, frame)]
+    :double_take => [View.wide_shot.layer(), (:diner, frame), (:side_dish, frame % beat.length)]
+    :bill => match bill.pages[frame] {
+      // Each dish is pictured as it is in the first frame of its sprite.
+      :picture(:before) => [close_up, (:dish, 0)]
+      :picture(:after) => [close_up, (:result, 0)]
+      :chart(side) => [Title.chart(side).layer()]
+    }
+  }
+}
+
+fn View.layer(self) -> Layer { (:table, Int(self)) }
+
+fn Title.layer(self) -> Layer {
+  (:titles, titles.find(self) else panic("every title is listed"))
 }

@@ -1,6 +1,5 @@
-import ./film { Scene }
-import ./menu { Dish }
 import ./reading
+import ./reels
 import ./shade { Shade }
 import ./stage
 import ./waiter { Dignity }
@@ -44,7 +43,7 @@ test "the diner is whole, whichever dish hides him" {
 }
 
 // The layers as a game would draw them, and the cells in which the top one is food in close-up.
-fn stacked(sheets: [Sheet], stack: [(Sprite, Int)]) -> (Scene, List<Bool>) {
+fn stacked(sheets: [Sheet], stack: [Layer]) -> (Scene, List<Bool>) {
   var grays = List<u8?>.filled(stage.area, none), is_food = List.filled(stage.area, false)
   for (sprite, index) in stack {
     frame = sheets[Int(sprite)].frames[index]
