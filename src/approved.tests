@@ -65,7 +65,7 @@ const approved_dinners: List<(u64, Text)> = [
 
 test "five whole dinners look as they did when they were approved" {
   (seed, approved) = each(approved_dinners)
-  sheets = reels.shoot(Dinner.new(seed)).sheets()
+  sheets = reels.shoot(Dinner.new(seed))
   expect sheets.map(sheet => fingerprint(sheet.frames.flat_map(frame => frame.grays))).join(" ")
     == approved
 }

@@ -84,7 +84,7 @@ fn serve(dinner: Dinner, folder: Path, scale: Scale) uses files, Console {
   claim before io.save(_, saved, _) {
     any reels.shoot(filmed) returned footage {
       filmed == dinner
-        and (footage.sheets().any(sheet => saved == sheet.ppm(scale))
+        and (footage.any(sheet => saved == sheet.ppm(scale))
           or saved == projector.svg(footage).bytes)
     }
   }
@@ -92,7 +92,7 @@ fn serve(dinner: Dinner, folder: Path, scale: Scale) uses files, Console {
   // If it succeeds, it has saved every one of them.
   claim if succeeds {
     any reels.shoot(_) returned footage {
-      every sheet in footage.sheets() {
+      every sheet in footage {
         any io.save(_, saved, _) returned _ { saved == sheet.ppm(scale) }
       } and any io.save(_, saved, _) returned _ { saved == projector.svg(footage).bytes }
     }
@@ -102,13 +102,12 @@ fn serve(dinner: Dinner, folder: Path, scale: Scale) uses files, Console {
   claim never uses files except [io.make_folders, io.save]
 
   io.make_folders(folder)
-  footage = reels.shoot(dinner)
-  sheets = footage.sheets()
+  sheets = reels.shoot(dinner)
   for sheet in sheets {
     io.save("{folder}/{sheet.name}.ppm", sheet.ppm(scale), durable: false)
   }
 
-  io.save("{folder}/film.svg", projector.svg(footage), durable: false)
+  io.save("{folder}/film.svg", projector.svg(sheets), durable: false)
   announce(dinner, sheets)
   Console.print("  film.svg: all of it, to play in a browser")
 }

@@ -1,19 +1,20 @@
 // Cuts the sheets together as one animated SVG, so that a browser can play the whole dinner.
 // Only numbers go into the markup, so nothing needs escaping.
 import ./film { Frame }
-import ./reels { Reels }
 import ./running_order { Shot, frames_per_second }
+import ./sheet { Sheet }
 import ./stage
 
 // The frames are stacked in a strip, which jumps past the window as film does past a gate.
-pub fn svg(reels: Reels) -> Text {
+// `sheets` is what `reels.shoot` gave.
+pub fn svg(sheets: [Sheet]) -> Text {
   var strip = List<Text>(), jumps = List<Text>()
   for shot in Shot.all {
     for tick in 0..shot.length {
       jumps.push("0 {-(strip.size + tick % shot.count) * stage.height}")
     }
 
-    for frame in reels.frames(shot.reel)[shot.first..][..shot.count] {
+    for frame in shot.reel.frames(sheets)[shot.first..][..shot.count] {
       strip.push(picture(frame, strip.size * stage.height))
     }
   }

@@ -1,6 +1,5 @@
 import ./dinner { Dinner }
-import ./reels as studio
-import ./running_order { Reel }
+import ./reels { Reel }
 
 test "runs of one gray become rectangles" {
   var grays = List.filled(2 * stage.width, u8(8))
@@ -10,22 +9,22 @@ test "runs of one gray become rectangles" {
 }
 
 test "the film shows every shot for its length, and never cuts a loop short" {
-  reels = studio.shoot(Dinner.new(1))
+  sheets = reels.shoot(Dinner.new(1))
   shots = Shot.all
   expect shots.all(shot => shot.length % shot.count == 0)
   expect shots.sum(shot => shot.length) == 300
 
-  text = svg(reels)
+  text = svg(sheets)
   expect text.count("<g transform") == shots.sum(shot => shot.count)
   expect text.count(";") + 1 == shots.sum(shot => shot.length)
   expect text.contains("values=\"0 0;0 -96;0 -192;0 -288;0 0;")
 }
 
 test "the film leaves out no frame of any reel" {
-  reels = studio.shoot(Dinner.new(1))
+  sheets = reels.shoot(Dinner.new(1))
   for reel in Reel.all {
     shots = Shot.all.filter(shot => shot.reel == reel)
     shown = shots.flat_map(shot => List.filled_by(shot.count, frame => shot.first + frame))
-    expect Set.of(shown) == Set.of(List.filled_by(reels.frames(reel).size, frame => frame))
+    expect Set.of(shown) == Set.of(List.filled_by(reel.frames(sheets).size, frame => frame))
   }
 }

@@ -52,10 +52,10 @@ test "no result is cut off by the frame as it misbehaves" {
 test "the cards read as the order, the waiter's muddle and his last word, a row for each" {
   dish = each(Dish.all)
   var rng = random.new(Int(dish))
-  cards = cards_sheet(dish, edit rng)
+  frames = cards_frames(dish, edit rng)
   speeches = ["“{dish.ordered}, please.”", "“{dish.said}, very good.”", "“{dish.remark}”"]
-  expect cards.columns == 4
-  expect cards.frames.map(frame => reading.card(frame.grays))
+  expect Reel.cards.columns == 4
+  expect frames.map(frame => reading.card(frame.grays))
     == speeches.flat_map(speech => List.filled(4, speech))
 }
 
@@ -90,7 +90,7 @@ test "each bill names the picture beside it, and charts what a count of it gives
   dish = each(Dish.all)
   dinner = Dinner.new(u64(Int(dish)), dish)
   var rng = random.new(1)
-  frames = bill_sheet(dish, dinner.setting.scene(), dinner.meal(), edit rng).frames
+  frames = bill_frames(dish, dinner.setting.scene(), dinner.meal(), edit rng)
   expect_honest_bill(frames[0], frames[1], dish.ordered, "before")
   expect_honest_bill(frames[2], frames[3], dish.said, "after")
 }
@@ -100,12 +100,12 @@ fn food_in(frame: Frame) -> List<u8> { frame.grays.map(gray => gray * (gray % 2)
 
 test "a transformation runs from the order to the loop, and never gains or loses a pixel" {
   dish = each(Dish.all)
-  reels = shoot(Dinner.new(u64(100 + Int(dish)), dish))
-  foods = reels.transformation.frames.map(frame => food_in(frame))
+  sheets = shoot(Dinner.new(u64(100 + Int(dish)), dish))
+  foods = Reel.transformation.frames(sheets).map(frame => food_in(frame))
   expect foods.size == 48
-  expect foods[0] == food_in(reels.bill.frames[0])
-  expect foods[0] == food_in(reels.cover.frames[15])
-  expect foods[47] == food_in(reels.mischief.frames[0])
+  expect foods[0] == food_in(Reel.bill.frames(sheets)[0])
+  expect foods[0] == food_in(Reel.cover.frames(sheets)[15])
+  expect foods[47] == food_in(Reel.mischief.frames(sheets)[0])
   pixels = foods[0].sorted()
   for index in 1..foods.size {
     expect foods[index] != foods[index - 1]

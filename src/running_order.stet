@@ -1,10 +1,9 @@
 // What's on the screen, and for how long. Both film.svg and a takeout's atlas follow this.
 import ./bill { Page }
 import ./cards { Speech, frames_per_card }
+import ./reels { Reel }
 
 pub const frames_per_second = 10
-
-pub type Reel = cards | walk | cover | transformation | mischief | double_take | bill
 
 // A shot plays `count` frames of its reel, from `first` on, in a loop for `length` frames.
 pub table Shot   | reel: Reel      | first: Int                     | count: Int      | length: Int {

@@ -9,7 +9,7 @@ import ./film { Frame, Scene }
 import ./kitchen { Meal }
 import ./menu { Dish }
 import ./place_setting { PlaceSetting }
-import ./running_order { Reel }
+import ./reels { Reel }
 import ./shade { Shade }
 import ./sheet { Sheet }
 import ./transformation { transformation }

@@ -1,5 +1,4 @@
 import ./reading
-import ./reels
 import ./shade { Shade }
 import ./stage
 import ./waiter { Dignity }
@@ -64,7 +63,7 @@ test "the layers of every frame stack up to that frame of the film" {
   (sheets, footage) = (pack(dinner), reels.shoot(dinner))
   var rng = dinner.meal_and_luck().1
   for reel in Reel.all {
-    for index, wanted in footage.frames(reel) {
+    for index, wanted in reel.frames(footage) {
       (scene, is_food) = stacked(sheets, layers(reel, index))
       flickering = film.shoot(scene, edit rng)
       expect every cell, gray in wanted.grays {
