@@ -84,7 +84,7 @@ fn serve(dinner: Dinner, folder: Path, scale: Scale) uses files, Console {
   claim before io.save(_, saved, _) {
     any reels.shoot(filmed) returned footage {
       filmed == dinner
-        and (footage.any(sheet => saved == sheet.ppm(scale))
+        and (footage.any(sheet => saved == sheet.ppm(scale, key: none))
           or saved == projector.svg(footage).bytes)
     }
   }
@@ -93,7 +93,7 @@ fn serve(dinner: Dinner, folder: Path, scale: Scale) uses files, Console {
   claim if succeeds {
     any reels.shoot(_) returned footage {
       every sheet in footage {
-        any io.save(_, saved, _) returned _ { saved == sheet.ppm(scale) }
+        any io.save(_, saved, _) returned _ { saved == sheet.ppm(scale, key: none) }
       } and any io.save(_, saved, _) returned _ { saved == projector.svg(footage).bytes }
     }
   }
@@ -104,7 +104,7 @@ fn serve(dinner: Dinner, folder: Path, scale: Scale) uses files, Console {
   io.make_folders(folder)
   sheets = reels.shoot(dinner)
   for sheet in sheets {
-    io.save("{folder}/{sheet.name}.ppm", sheet.ppm(scale), durable: false)
+    io.save("{folder}/{sheet.name}.ppm", sheet.ppm(scale, key: none), durable: false)
   }
 
   io.save("{folder}/film.svg", projector.svg(sheets), durable: false)

@@ -1,6 +1,6 @@
 // Lays frames out on a grid, in reading order, and writes that as a PPM picture.
 import ./film { Frame }
-import ./key_color { KeyColor, magenta }
+import ./key_color { KeyColor }
 import ./stage
 
 // A sheet has no blank cells, so a player needs only its size to count the frames.
@@ -11,26 +11,27 @@ pub data Sheet { name: Text, columns: Int, frames: List<Frame> }
 pub type Scale = Int where 1 <= it <= 8
 
 // The red, green or blue at a point of the sheet, before it's enlarged.
-spec fn Sheet.color_at(self, x: Int, y: Int, channel: Int, key: KeyColor) -> u8 {
+spec fn Sheet.color_at(self, x: Int, y: Int, channel: Int, key: KeyColor?) -> u8 {
   frame = @frames.get(y / 96 * @columns + x / 128) else return 0
   gray = frame.grays.get(y % 96 * 128 + x % 128) else 0
   if not frame.is_clear(gray) { return gray }
-  if channel == 0 { key.red } else if channel == 1 { key.green } else { key.blue }
+  color = key else return gray
+  if channel == 0 { color.red } else if channel == 1 { color.green } else { color.blue }
 }
 
 // A row of the sheet, with each point as `scale` pixels of three bytes.
-spec fn Sheet.enlarged_row(self, y: Int, scale: Scale, key: KeyColor) -> [u8] {
+spec fn Sheet.enlarged_row(self, y: Int, scale: Scale, key: KeyColor?) -> [u8] {
   range_list(0, @columns * 128 * 3 * scale)
     .map(byte => @color_at(byte / (3 * scale), y, byte % 3, key))
 }
 
 // The first `count` lines of the picture, in which each row comes `scale` times.
-spec fn Sheet.first_lines(self, count: Int, scale: Scale, key: KeyColor) -> [u8] {
+spec fn Sheet.first_lines(self, count: Int, scale: Scale, key: KeyColor?) -> [u8] {
   range_list(0, count).flat_map(line => @enlarged_row(line / scale, scale, key))
 }
 
-// Only cut-outs have clear pixels, so the key makes no difference to other frames.
-pub fn Sheet.ppm(self, scale: Scale, key: KeyColor = magenta) -> List<u8> {
+// The key fills a cut-out's clear pixels. An order has no cut-outs, so it has no key.
+pub fn Sheet.ppm(self, scale: Scale, key: KeyColor?) -> List<u8> {
   // After the header, the file is the frames' own pixels, on a grid with no gaps.
   claim result
     == @header(scale).bytes + @first_lines(@frames.size / @columns * 96 * scale, scale, key)
@@ -53,7 +54,7 @@ fn Sheet.header(self, scale: Scale) -> Text {
   "P6\n{@columns * stage.width * scale} {@frames.size / @columns * stage.height * scale}\n255\n"
 }
 
-fn Sheet.line(self, y: Size, scale: Scale, key: KeyColor) -> List<u8> {
+fn Sheet.line(self, y: Size, scale: Scale, key: KeyColor?) -> List<u8> {
   claim result == @enlarged_row(y, scale, key)
 
   var line = List<u8>()
@@ -67,8 +68,8 @@ fn Sheet.line(self, y: Size, scale: Scale, key: KeyColor) -> List<u8> {
         byte / (3 * scale) == column * 128 + x
       }
 
-      if frame.is_clear(gray) {
-        for _ in 0..scale { line.extend(key.rgb()) }
+      if frame.is_clear(gray) and key is some(color) {
+        for _ in 0..scale { line.extend(color.rgb()) }
       } else {
         line.grow_by(3 * scale, gray)
       }

@@ -10,7 +10,7 @@ test "each pixel of each frame is in its place on the sheet" {
     film.shoot(Scene.painted((x, y) => u8((7 * x + 13 * y + 40 * index) % 256)), edit rng)
   })
 
-  picture = Sheet { name: "test", columns: 3, frames }.ppm(scale)
+  picture = Sheet { name: "test", columns: 3, frames }.ppm(scale, key: none)
   header = "P6\n{384 * scale} {192 * scale}\n255\n"
   pixels = picture.strip_prefix(header) else panic("the header is wrong")
   expect pixels.size == 3 * 384 * 192 * scale * scale
