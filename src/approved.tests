@@ -3,18 +3,21 @@
 // If one of these tests fails, order that dish or seed and look at the sheets. Copy the new
 // fingerprint from the failure only if you meant the change and can still tell what everything is.
 import crc
+import server/scenarios { run_command }
 import ./beat
 import ./diner { Hat }
 import ./dinner { Dinner }
 import ./face { Hair, Nose, Whiskers }
 import ./kitchen { Garnish, Pile }
+import ./main { with_tool }
 import ./menu { Dish }
 import ./place_setting { Cloth, Rim }
 import ./reels
+import ./saved { Saver }
 import ./serving { Serving }
 import ./waiter { Dignity }
 
-fn fingerprint(grays: [u8]) -> Text { crc.crc32(0, grays).hex(8) }
+fn fingerprint(picture: [u8]) -> Text { crc.crc32(0, picture).hex(8) }
 
 fn grays_of(food: Serving) -> List<u8> { food.cells.map(cell => cell?.gray else 0) }
 
@@ -82,4 +85,24 @@ test "between them, those five have every feature, hat, dignity, table and garni
   expect Set.of(dinners.map(dinner => dinner.setting.rim)) == Set.of(Rim.all)
   expect Set.of(dinners.map(dinner => dinner.plating.garnish)) == Set.of(Garnish.all)
   expect Set.of(dinners.map(dinner => dinner.plating.pile)) == Set.of(Pile.all)
+}
+
+// The PPM files from `waiter takeout peas and carrots --seed 11 --scale 1`, in the order that
+// they're saved.
+const approved_takeout =
+  "89e6d893 a7e90ac5 8d84f6d3 4fdb3b46 6a4ca1da 38c5b75b 949612b9 835568ba f7e357f3 b4fb6c3b"
+
+// Expects those files in takeout/.
+pub fn expect_takeout() {
+  sheets = Saver.takeout.sheets().map(name => saved.file("takeout/{name}"))
+  expect sheets.map(sheet => fingerprint(sheet)).join(" ") == approved_takeout
+}
+
+test "a takeout on magenta looks as it did when it was approved" with scenarios {
+  option = each("", "--key ff00ff")
+  with_tool(() => {
+    expect run_command("takeout peas and carrots --seed 11 --scale 1 {option}").exit_code == 0
+    expect_takeout()
+    expect saved.file("takeout/atlas.json").contains(`"key":[255,0,255],`)
+  })
 }
