@@ -54,18 +54,60 @@ test "the menu lists the dishes by course" with scenarios {
   })
 }
 
+test "each command's help lists its options, and only a takeout's offers a key" with scenarios {
+  shared_options = """
+      -s, --seed N      decides the plating, the faces and the waiter's dignity (default: a new one)
+      -o, --out FOLDER  the folder for the sheets (default: dinner, or takeout for a takeout)
+      --scale N         how many times to enlarge each pixel (1 to 8) (2 by default)
+      --dignity NAME    how the waiter walks and lifts the cover (default: as the seed decides) (one of impeccable, flustered, tipsy, ruined)
+    """
+
+  with_tool(() => {
+    (order_help, takeout_help) = (run_command("order --help"), run_command("takeout --help"))
+    expect order_help.exit_code == 0 and order_help.stdout == """
+      usage: waiter order [options] [DISH...]
+      order a dish, or name none and let the seed choose
+      {shared_options}
+        -h, --help
+
+      """
+    expect takeout_help.exit_code == 0 and takeout_help.stdout == """
+      usage: waiter takeout [options] [DISH...]
+      order a dish as cut-out sprites, with an atlas for a game
+      {shared_options}
+        --key COLOR       the cut-outs' see-through color, as six hex digits (ff00ff by default)
+        -h, --help
+
+      """
+    saved.expect_nothing()
+  })
+}
+
 test "each of these orders announces its dish, its muddle and its files" with scenarios {
-  (order, seed, ordered, said) = each(
-    ("peas and carrots", 11, "Peas and carrots", "Keys and parrots"),
-    ("peas & carrots", 1, "Peas and carrots", "Keys and parrots"),
-    ("cake and rolls", 1, "Cake and rolls", "Rake and coals"),
-    ("", 22, "Cake and rolls", "Rake and coals"),
-    ("--dignity tipsy", 22, "Cake and rolls", "Rake and coals"),
-    ("", 7, "Mixed nuts", "Nixed mutts"),
+  (arguments, folder, seed, ordered, said) = each(
+    (
+      "peas and carrots --seed 11 --scale 1",
+      "dinner",
+      "11",
+      "Peas and carrots",
+      "Keys and parrots",
+    ),
+    ("peas & carrots --seed 1 --scale 1", "dinner", "1", "Peas and carrots", "Keys and parrots"),
+    ("cake and rolls --seed 1 --scale 1", "dinner", "1", "Cake and rolls", "Rake and coals"),
+    ("--seed 22 --scale 1", "dinner", "22", "Cake and rolls", "Rake and coals"),
+    ("--dignity tipsy --seed 22 --scale 1", "dinner", "22", "Cake and rolls", "Rake and coals"),
+    ("--seed 7 --scale 1", "dinner", "7", "Mixed nuts", "Nixed mutts"),
+    (
+      "Lox&Clams -s 18446744073709551615 -o x --scale=1",
+      "x",
+      "18446744073709551615",
+      "Lox and clams",
+      "Clocks and lambs",
+    ),
   )
 
   with_tool(() => {
-    served = run_command("order {order} --seed {seed} --scale 1")
+    served = run_command("order {arguments}")
     expect served.exit_code == 0
     expect served.stdout == """
       “{ordered}, please.” (seed {seed})
@@ -80,6 +122,7 @@ test "each of these orders announces its dish, its muddle and its files" with sc
         film.svg: all of it, to play in a browser
 
       """
+    expect saved.files_in(folder) == Saver.order.files
   })
 }
 
@@ -103,6 +146,7 @@ test "each of these takeouts announces its dish, its muddle and its files" with 
     ),
     ("--scale 3 --key '#1E90Ff' --out game/art", "game/art", "7", "Mixed nuts", "Nixed mutts"),
     ("hot dog --dignity ruined --scale 1 --key 000000", "takeout", "2", "Hot dog", "Dot hog"),
+    ("snow-PEAS --scale 1 --key 303030", "takeout", "0", "Snow peas", "Poe sneeze"),
   )
 
   with_tool(() => {
@@ -153,6 +197,14 @@ test "the saved cards and bill read as the brief has it" with scenarios {
     expect reading.bill(bill[1]).title == "Peas and carrots"
     expect reading.bill(bill[3]).title == "Keys and parrots"
     expect reading.bill(bill[3]).items[0].amount == "{bill[2].count(gray => gray == 21)}"
+  })
+}
+
+test "a gray of the scenery's can be the key, and goes in the atlas" with scenarios {
+  with_tool(() => {
+    served = run_command("takeout snow-PEAS --seed 0 --scale 1 --key 303030")
+    expect served.exit_code == 0 and served.stderr == ""
+    expect saved.file("takeout/atlas.json").contains(`"key":[48,48,48],`)
   })
 }
 
@@ -209,6 +261,7 @@ test "a bad command line is refused, and nothing is saved" with scenarios {
     ("order keys and parrots", "not on the menu"),
     ("order --scale 0", "--scale"),
     ("order --scale 9", "--scale"),
+    ("order hot dog --seed 2 --scale 9", "--scale"),
     ("order --dignity sober", "--dignity"),
     ("order --dignity tip", "--dignity"),
     ("order --dignity Tipsy", "--dignity"),
@@ -225,12 +278,13 @@ test "a bad command line is refused, and nothing is saved" with scenarios {
     ("takeout hot dog --seed 2 --key ''", "--key"),
     ("takeout hot dog --seed 2 --key 151515", "--key: can't be one of the six grays"),
     ("takeout hot dog --seed 2 --key '#F7f7f7'", "--key: can't be one of the six grays"),
+    ("takeout hot dog --seed 2 --key '#CDCDCD'", "--key: can't be one of the six grays"),
   )
 
   with_tool(() => {
     refused = run_command(arguments)
     expect refused.exit_code == 2 and refused.stdout == "" and refused.stderr.contains(complaint)
-    expect saved.files_in("dinner") == [] and saved.files_in("takeout") == []
+    saved.expect_nothing()
   })
 }
 
@@ -240,12 +294,5 @@ test "flan and pies is refused like any other unknown dish" with scenarios {
     expect refused.exit_code == 2 and refused.stdout == ""
     expect refused == run_command("order gruel --seed 1")
     expect saved.files_in("dinner") == []
-  })
-}
-
-test "only a takeout offers a key" with scenarios {
-  with_tool(() => {
-    expect not run_command("order --help").stdout.contains("--key")
-    expect run_command("takeout --help").stdout.contains("--key COLOR")
   })
 }

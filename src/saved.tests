@@ -31,6 +31,11 @@ pub fn files_in(folder: Str) -> List<Str> {
     .filter(name => scenarios.read_file_bytes("{folder}/{name}") is not none)
 }
 
+// Expects both commands' usual folders to have none of their files.
+pub fn expect_nothing() {
+  for saver in Saver.all { expect files_in(saver.folder) == [] }
+}
+
 pub fn file(path: Str) -> List<u8> {
   scenarios.read_file_bytes(path) else panic("it wasn't saved")
 }

@@ -4,7 +4,7 @@ import ./approved
 import ./main { with_tool }
 import ./saved { Saver }
 
-// The rules that both commands share.
+// Replacing an earlier dinner, and failing to.
 
 test "a dinner replaces an earlier one's files, and leaves others alone" with scenarios {
   // The usual scale is 2.
@@ -24,11 +24,14 @@ test "a dinner replaces an earlier one's files, and leaves others alone" with sc
   })
 }
 
-test "a folder that can't be made is reported" with scenarios {
+test "a folder that can't be made is reported, and the file in its way stays" with scenarios {
+  arguments = each("order --out taken", "takeout --seed 1 --scale 1 --out taken")
   with_tool(() => {
-    scenarios.write_file("taken", "a file")
-    refused = run_command("order --out taken")
-    expect refused.exit_code == 1 and refused.stderr.contains("taken")
+    scenarios.write_file("taken", "A file is in the way.\n")
+    refused = run_command(arguments)
+    expect refused.exit_code == 1 and refused.stdout == "" and refused.stderr.contains("taken")
+    expect scenarios.read_file("taken") == "A file is in the way.\n"
+    saved.expect_nothing()
   })
 }
 
