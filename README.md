@@ -149,7 +149,7 @@ The result is drawn first. The dish that was ordered is then resized until it co
 
 A takeout saves the same drawings one layer at a time (src/takeout.stet). Its atlas and film.svg follow one running order (src/running_order.stet).
 
-To add a dish, give it a row in src/menu.stet, every common way to say its words in src/menu.tests, and two drawings of about 2,000 to 2,800 pixels in src/dishes/. Look at them, and put their fingerprints in src/approved.tests. Do the same when you redraw one. Beside the diner, any words in a result are set in the capitals of src/small_font.txt, so leave them room, and list them in src/diner.tests.
+To add a dish, give it a row in src/menu.stet, every common way to say its words in src/menu.tests, and two drawings of about 2,000 to 2,800 pixels in src/dishes/. Look at them, and put their fingerprints in src/approved.tests. Do the same when you redraw one. Beside the diner, any words in a result are set in the capitals of src/small_font.txt, so leave them room, and list them in src/dishes/dishes.tests.
 
 ## What's proved and what's tested
 

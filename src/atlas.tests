@@ -1,6 +1,6 @@
 import ./drawing { dots }
-import ./film { Scene }
 import ./key_color { magenta }
+import ./looking
 
 fn box_of_dots(path: Str, scale: Scale) -> Bounds? { box_around(film.cut_out(dots(path)), scale) }
 
@@ -9,7 +9,7 @@ test "a box holds just what its frame shows, in saved pixels" {
   expect box_of_dots("0,0", 1) == (0, 0, 1, 1)
   expect box_of_dots("127,95", 8) == (1016, 760, 8, 8)
   expect box_of_dots("9,2 4,5 20,6 7,30", 3) == (12, 6, 51, 87)
-  expect box_around(film.still(Scene.painted((_, _) => 0)), 2) == (0, 0, 256, 192)
+  expect box_around(film.still(looking.black()), 2) == (0, 0, 256, 192)
 }
 
 fn atlas_of(dinner: Dinner, scale: Scale) -> Text {

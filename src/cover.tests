@@ -1,4 +1,5 @@
 import ./dinner { Dinner }
+import ./looking
 import ./menu { Dish }
 
 test "the cover hides all the food at first, and none at the end" {
@@ -13,7 +14,7 @@ test "the cover hides all the food at first, and none at the end" {
 test "the table stays where it is as the cover comes off" {
   dignity = each(Dignity.all)
   table = Dinner.new(3).setting.scene()
-  covers = unveiling(Scene.painted((_, _) => 0), Serving.of([]), dignity)
+  covers = unveiling(looking.black(), Serving.of([]), dignity)
   for index, (scene, _) in unveiling(table, Serving.of([]), dignity) {
     cover = covers[index].0.grays
     expect every cell, gray in scene.grays {

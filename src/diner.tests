@@ -1,10 +1,7 @@
 import ./dinner { Dinner }
 import ./face { Hair }
 import ./framing
-import ./place_setting { on_plate }
-import ./reading
-import ./shade { Shade }
-import ./sketch { sketch }
+import ./looking { cells_that_differ }
 import ./stage
 
 test "he looks twice, and only the second look shocks him" {
@@ -54,44 +51,4 @@ test "his hat leaps clear of him, and touches nothing else in the picture" {
       expect hat_cells.all(cell => neighbors.all(offset => not others.has(cell + offset)))
     }
   }
-}
-
-fn cells_that_differ(one: Scene, other: Scene) -> List<Int> {
-  List.filled_by(stage.area, cell => cell).filter(cell => one.grays[cell] != other.grays[cell])
-}
-
-test "no result is cut off by the frame as it misbehaves beside him" {
-  dish = each(Dish.all)
-  for now in beat.all() {
-    expect sketch(plate_beside_him(dish, now)).all(dab => {
-      0 < stage.column(dab.cell) < stage.width - 1 and 0 < stage.row(dab.cell) < stage.height - 1
-    })
-  }
-}
-
-// The results that have words in them, and how often each is seen in the 16 frames of a loop.
-table Label | dish: Dish        | word: Str | shade: Shade | sightings: Int {
-  caw       | :kippers_and_slaw | "CAW!"    | :ink         | 12
-  quack     | :quail_and_snacks | "QUACK!"  | :ink         | 10
-  lost      | :rack_of_lamb     | "LOST"    | :ink         | 16
-  query     | :rack_of_lamb     | "?"       | :pearl       | 16
-  achoo     | :snow_peas        | "ACHOO!"  | :pearl       | 5
-  ton       | :tea_and_buns     | "TON"     | :pearl       | 48
-}
-
-fn Label.times_read(self, art_at: fn(Beat) -> Drawing) -> Int {
-  beat.all().sum(now => {
-    picture = Scene.painted((_, _) => 0).plus(art_at(now))
-    reading.times_shown(picture.grays, @word, @shade.gray)
-  })
-}
-
-test "a result's words can be read in close-up" {
-  label = each(Label.all)
-  expect label.times_read(now => on_plate(dishes.as_said(label.dish, now))) == label.sightings
-}
-
-test "a result's words can be read beside him" {
-  label = each(Label.all)
-  expect label.times_read(now => plate_beside_him(label.dish, now)) == label.sightings
 }

@@ -1,7 +1,7 @@
-// For the tests that nobody is cut off by the frame.
+// For the tests that no person or dish is cut off by the frame.
 import ./drawing { Drawing, Mark, block, disc, group }
 import ./face { Face, Hair, Nose, Whiskers }
-import ./sketch { sketch }
+import ./sketch { Dab, sketch }
 import ./stage
 
 pub fn every_face() -> List<Face> {
@@ -30,12 +30,14 @@ pub fn is_in_frame(art: Drawing) -> Bool {
   // A sketch leaves out what's off the stage, so a mark that has left it whole has no pixels.
   marks.all(mark => {
     dabs = sketch(Drawing { marks: [mark] })
-    not dabs.is_empty() and dabs.all(dab => is_clear_of_edges(dab.cell))
+    not dabs.is_empty() and is_clear_of_edges(dabs)
   })
 }
 
-fn is_clear_of_edges(cell: stage.Cell) -> Bool {
-  0 < stage.column(cell) < stage.width - 1 and 0 < stage.row(cell) < stage.height - 1
+pub fn is_clear_of_edges(dabs: [Dab]) -> Bool {
+  dabs.all(dab => {
+    0 < stage.column(dab.cell) < stage.width - 1 and 0 < stage.row(dab.cell) < stage.height - 1
+  })
 }
 
 test "a drawing isn't in the frame if its outline is on an edge, or a part has left altogether" {

@@ -1,4 +1,16 @@
+import ./dinner { Dinner }
 import ./framing
+import ./looking
+
+test "every waiter's walk closes" {
+  waiter = Waiter {
+    ..Dinner.new(1).waiter,
+    dignity: each(Dignity.all),
+    is_stout: each(true, false),
+  }
+
+  looking.expect_clean_loop(now => waiter.walking(now))
+}
 
 test "no waiter is cut off by the frame, and nor is his tray" {
   dignity = each(Dignity.all)
