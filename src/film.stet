@@ -114,7 +114,14 @@ pub fn shoot_food(scene: Scene, food: Serving, edit rng: Rng) -> Frame {
 // The scene just as it is, with no flicker, scratches, dust or dark corners.
 pub fn still(scene: Scene) -> Frame { Frame { grays: scene.grays } }
 
-pub fn cut_out(art: Drawing) -> Frame { cut_out_food(Serving.of(sketch(art))) }
+// The drawing alone, with the rest of the frame clear.
+pub fn cut_out(art: Drawing) -> Frame {
+  claim result.has_only_shades()
+
+  var grays = List.filled(stage.area, blank)
+  for dab in sketch(art) { grays[dab.cell] = dab.shade.gray }
+  Frame { grays, is_cut_out: true }
+}
 
 pub fn cut_out_food(food: Serving) -> Frame {
   claim every shade: Shade { result.count(shade) == food.count(shade) }

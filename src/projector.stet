@@ -32,7 +32,7 @@ pub fn svg(sheets: [Sheet]) -> Text {
 
 fn picture(frame: Frame, top: Int) -> Text {
   var paths = List<Text>()
-  for gray, path in outlines(frame.grays) {
+  for gray, path in paths_by_gray(frame.grays) {
     paths.push("<path fill='#{gray.hex(2).repeat(3)}' d='{path}'/>")
   }
 
@@ -41,7 +41,7 @@ fn picture(frame: Frame, top: Int) -> Text {
 
 // Returns a path for each gray, with a rectangle for each run of it, which the fill closes.
 // Strokes would be shorter, but a browser fades one that's thinner than a pixel of the screen.
-fn outlines(grays: [u8]) -> Map<u8, Text> {
+fn paths_by_gray(grays: [u8]) -> Map<u8, Text> {
   var paths = Map<u8, Text>()
   for y, row in grays.chunks(stage.width) {
     var x = 0

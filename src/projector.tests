@@ -4,7 +4,7 @@ import ./reels { Reel }
 test "runs of one gray become rectangles" {
   var grays = List.filled(2 * stage.width, u8(8))
   grays[stage.width + 5] = 200
-  expect outlines(grays)
+  expect paths_by_gray(grays)
     == Map.of_pairs([(u8(8), "M0 0h128v1h-128M0 1h5v1h-5M6 1h122v1h-122"), (200, "M5 1h1v1h-1")])
 }
 

@@ -1,6 +1,7 @@
 // The six grays that everything is drawn in, darkest first.
 
-// Each gray is odd. Scenery is only ever shown in even grays, so food can be counted in a picture.
+// Each gray is odd. In an order's close-ups, the flicker makes all but the food even, so the food
+// can be counted. A takeout has no flicker, so these grays are in its table and its titles too.
 pub table Shade | gray: u8 {
   ink           | 21
   coal          | 67

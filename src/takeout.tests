@@ -53,7 +53,7 @@ fn stacked(sheets: [Sheet], stack: [Layer]) -> (Scene, List<Bool>) {
     }
   }
 
-  (Scene.painted((x, y) => grays[y * stage.width + x] else panic("no magenta shows")), is_food)
+  (Scene.painted((x, y) => grays[y * stage.width + x] else panic("no background shows")), is_food)
 }
 
 // Each stack is given the very flicker that the film had, so that not one pixel may differ.
