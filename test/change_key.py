@@ -1,10 +1,6 @@
 #!/usr/bin/env python3
 """Takes dinners out on other keys. Each is its magenta takeout, with the cut-outs repainted."""
-import json
-
-from sheets import read_ppm, waiter
-
-SOLID_SHEETS = ["room", "table", "titles"]
+from sheets import SOLID_SHEETS, menu, read_ppm, take_out
 
 # The scenery has 303030 and 1a1a1a in it, and the last key is one step from a food gray.
 KEYS = {
@@ -12,13 +8,6 @@ KEYS = {
     "303030": [48] * 3, "1a1a1a": [26] * 3, "151516": [21, 21, 22],
 }
 DIGNITIES = ["impeccable", "flustered", "tipsy", "ruined"]
-
-
-def take_out(folder, *arguments):
-    """Returns what was printed, and the atlas."""
-    printed = waiter("takeout", "--out", folder, *arguments)
-    with open(f"{folder}/atlas.json", encoding="utf-8") as file:
-        return printed, json.load(file)
 
 
 def repainted(pixels, key):
@@ -31,16 +20,16 @@ def repainted(pixels, key):
 
 def check_key(spelling, *arguments):
     key = KEYS[spelling]
-    printed, atlas = take_out("usual", *arguments)
+    printed, atlas = take_out(*arguments, folder="usual")
     assert atlas["key"] == [255, 0, 255]
-    assert take_out("keyed", *arguments, "--key", spelling) == (printed, {**atlas, "key": key})
+    assert take_out(*arguments, "--key", spelling, folder="keyed") == (printed, {**atlas, "key": key})
     for name, entry in atlas["sheets"].items():
         width, height, pixels = read_ppm(f"usual/{entry['file']}")
         wanted = pixels if name in SOLID_SHEETS else repainted(pixels, key)
         assert read_ppm(f"keyed/{entry['file']}") == (width, height, wanted), (spelling, name)
 
 
-dishes = [line.strip() for line in waiter("menu").splitlines() if line.startswith(" ")]
+dishes = menu()
 orders = [(dish, 1) for dish in dishes] + [(dishes[scale], scale) for scale in range(2, 9)]
 for seed, (dish, scale) in enumerate(orders):
     spelling, dignity = list(KEYS)[seed % len(KEYS)], DIGNITIES[seed % len(DIGNITIES)]

@@ -2,14 +2,12 @@
 """Orders the whole menu from the built program, and counts the pixels in the files that it saves."""
 from xml.etree import ElementTree
 
-from sheets import WIDTH, order, waiter
+from sheets import FOOD_GRAYS, MOST_SPECKS, WIDTH, menu, order
 
-FOOD_GRAYS = [21, 67, 111, 159, 205, 247]
 WITHOUT_SCENERY = bytes(gray if gray in FOOD_GRAYS else 0 for gray in range(256))
 
 # The lamp can change a gray by 21, and a scratch by 18 more. Only dust changes it further.
 MOST_FLICKER = 40
-MOST_SPECKS = 7
 
 
 def tally(frame):
@@ -42,7 +40,7 @@ def check_plate_stays(dish, sheets):
         assert scenery_changes(first[table], frame[table]) <= 2 * MOST_SPECKS, dish
 
 
-dishes = [line.strip() for line in waiter("menu").splitlines() if line.startswith(" ")]
+dishes = menu()
 assert len(dishes) == 24
 for seed, dish in enumerate(dishes):
     sheets = order(dish, seed)

@@ -11,8 +11,7 @@ import time
 from pathlib import Path
 
 from browser import PATIENCE_SECONDS, PageGone, chromium
-from sheets import WIDTH, waiter
-from unpack_takeout import stacked, take_out
+from sheets import WIDTH, stacked, take_out, unpack
 
 FOLDER = Path("served")
 HOT_DOG, PEAS = ("hot dog", "--seed", "2"), ("peas and carrots", "--seed", "11")
@@ -59,7 +58,7 @@ def serve_page():
 
 
 def put_in_folder(dinner, scale, key, date):
-    waiter("takeout", *dinner, "--scale", str(scale), "--key", key, "--out", FOLDER)
+    take_out(*dinner, "--scale", str(scale), "--key", key, folder=FOLDER)
     for file in FOLDER.iterdir():
         os.utime(file, (date, date))
 
@@ -75,7 +74,8 @@ def fingerprint(grays, scale):
 @functools.cache
 def film_of(dinner, scale):
     """It's worked out from a takeout of its own, on magenta and at actual size."""
-    atlas, sheets = take_out(*dinner, "--scale", "1")
+    _, atlas = take_out(*dinner, "--scale", "1")
+    sheets = unpack(atlas)
     return [fingerprint(stacked(sheets, stack), scale) for stack in atlas["film"]]
 
 
