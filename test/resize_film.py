@@ -7,8 +7,8 @@ from pathlib import Path
 from statistics import mean
 
 from browser import chromium
+from film import running_order
 from sheets import HEIGHT, WIDTH, order
-from watch_film import running_order
 
 
 def open_film(tab, dish, seed):

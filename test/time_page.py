@@ -6,7 +6,7 @@ Both are in the page's own processor time, so a slow or busy machine doesn't cha
 import time
 
 from browser import chromium
-from play_page import HOT_DOG, PEAS, STEPPER, check_plays, put_in_folder, serve_page
+from page import HOT_DOG, PEAS, check_plays, put_in_folder, serve_page, take_over_timer
 
 # Loads the sheets by way of small arrays for each pixel. At scale 8, that takes about 11 seconds,
 # and the page may take a third as long.
@@ -41,7 +41,7 @@ def check_start(tab, url, allowed, dinner, scale, key):
 
 with chromium() as tab:
     url = serve_page()
-    tab.send("Page.addScriptToEvaluateOnNewDocument", source=STEPPER)
+    take_over_timer(tab)
     tab.send("Performance.enable", timeDomain="threadTicks")
     put_in_folder(HOT_DOG, 8, "ff00ff", time.time())
     allowed = seconds_until(tab, f"{url}elsewhere.html", YARDSTICK) / 3

@@ -1,9 +1,9 @@
 #!/usr/bin/env python3
 """Reads takeouts as a game would, by their atlases, and compares them with film.svg."""
+from film import play
 from sheets import (
     CLEAR, FOOD_GRAYS, HEIGHT, MOST_SPECKS, SOLID_SHEETS, WIDTH, menu, stacked, take_out, unpack, waiter,
 )
-from watch_film import play
 
 
 def measure(frame, across):
