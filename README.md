@@ -1,23 +1,36 @@
 # Keys and Parrots, Sir
 
-A sprite maker. You order peas and carrots, a silent-film waiter says “Keys and parrots, very good,” and the dish's pixels grow legs, march across the plate and become just that. There are 24 dishes on the menu.
+This is a command that makes sprite sheets of a silent-film dinner, for you to watch or to use in a game. You order peas and carrots, the waiter says “Keys and parrots, very good,” and the dish's pixels grow legs, march across the plate and become just that. There are 24 dishes on the menu.
 
-## Running it
+## Ordering a dinner
 
-Build it with `stet release -o out/waiter`. Then:
+You need the Stet toolchain. From the top of a fresh clone, build the program and order a dish:
 
-    out/waiter menu                                   # list the dishes
-    out/waiter order peas and carrots                 # write the sheets to dinner/
-    out/waiter order --seed 7                         # let a seed order
-    out/waiter order hot dog --scale 1 --out sprites  # actual size, in another folder
-    out/waiter takeout peas and carrots               # write cut-out sprites to takeout/
-    out/waiter takeout --key 00ff00                   # on green, in place of magenta
+    stet build -o out/waiter
+    out/waiter order peas and carrots --seed 11
 
-Open dinner/film.svg in a browser to watch the whole dinner.
+The order prints this:
 
-The seed also chooses the plating, the china, the cloth, both faces and the waiter's dignity, which runs from impeccable to a foot in a bucket. With no `--seed`, a new one is drawn and printed. `--dignity impeccable`, `flustered`, `tipsy` or `ruined` sets how he walks and lifts the cover, and changes nothing else.
+    “Peas and carrots, please.” (seed 11)
+    “Keys and parrots, very good.”
+      cards.ppm: 12 frames, 4 to a row
+      walk.ppm: 16 frames, 8 to a row
+      cover.ppm: 16 frames, 8 to a row
+      transformation.ppm: 48 frames, 8 to a row
+      mischief.ppm: 16 frames, 8 to a row
+      double-take.ppm: 32 frames, 8 to a row
+      bill.ppm: 4 frames, 2 to a row
+      film.svg: all of it, to play in a browser
 
-Every frame is 128 by 96 pixels, times `--scale` (1 to 8, and 2 by default). Frames run in reading order with no gaps, and are timed for 10 a second.
+Those files are now in dinner/. Open dinner/film.svg in a browser to watch the whole dinner.
+
+`out/waiter menu` lists the dishes. If you name none, the seed orders one for you. An order has four options:
+- `--seed N` chooses the plating, the china, the cloth, both faces and the waiter's dignity, which runs from impeccable to a foot in a bucket. Without it, a new seed is drawn and printed.
+- `--dignity impeccable`, `flustered`, `tipsy` or `ruined` sets how he walks and lifts the cover, and changes nothing else.
+- `--scale N` enlarges each pixel from 1 to 8 times. It's 2 by default.
+- `--out FOLDER` saves the files in another folder.
+
+Every frame is 128 by 96 pixels, times the scale. Frames run in reading order with no gaps, and are timed for 10 a second.
 
 | Sheet | Frames | To a row | Shows |
 |-|-|-|-|
@@ -29,13 +42,17 @@ Every frame is 128 by 96 pixels, times `--scale` (1 to 8, and 2 by default). Fra
 | double-take.ppm | 32 | 8 | the diner, catching on |
 | bill.ppm | 4 | 2 | each dish, beside a chart of its pixels by shade |
 
-In the close-ups of the plate, the food is in the grays 21, 67, 111, 159, 205 and 247. Everything else is in even grays, so you can count the food yourself, or cut it out.
+In an order's close-ups of the plate, the food is in the grays 21, 67, 111, 159, 205 and 247. Everything else is in even grays, so you can count the food yourself, or cut it out.
 
 Two orders for one folder don't take turns, and an order that fails or is stopped isn't undone. Either may leave files from two dinners, and Ctrl-C may leave a hidden, half-written file too. So use a folder for each order that runs at the same time (`--out`), and order again after one that didn't finish.
 
-## Takeout
+## Taking a dinner out
 
-`waiter takeout` takes the same dish and options as `order`, and saves that dinner as layers for a game, with no flicker, scratches, dust or dark corners.
+A takeout saves the same dinner as layers for a game, with no flicker, scratches, dust or dark corners. It takes the same dishes and options as an order:
+
+    out/waiter takeout peas and carrots --seed 11
+
+That prints the same two lines of dialogue, and lists the files that it has saved in takeout/. They're these ten sheets, and atlas.json, which says where everything is and when to show it.
 
 | Sheet | Frames | To a row | Shows |
 |-|-|-|-|
@@ -147,70 +164,29 @@ At each tick of `film`, copy each layer's box from its sheet to the same place o
 
 The result is drawn first. The dish that was ordered is then resized until it covers the same number of pixels, give or take some crumbs, and it takes the result's shades, darkest to darkest (src/kitchen.stet). From there on, pixels are only ever moved (src/serving.stet).
 
-A takeout saves the same drawings one layer at a time (src/takeout.stet). Its atlas and film.svg follow one running order (src/running_order.stet).
+An order shoots each part of the dinner as a flickering sheet (src/reels.stet), and a takeout saves the same drawings one layer at a time (src/takeout.stet). film.svg and the atlas follow one running order (src/running_order.stet). Only src/main.stet touches files. NOTES.md has the rules that a change has to keep.
 
 To add a dish, give it a row in src/menu.stet, every common way to say its words in src/menu.tests, and two drawings of about 2,000 to 2,800 pixels in src/dishes/. Look at them, and put their fingerprints in src/approved.tests. Do the same when you redraw one. Beside the diner, any words in a result are set in the capitals of src/small_font.txt, so leave them room, and list them in src/dishes/dishes.tests.
 
 ## What's proved and what's tested
 
-**Proved** of an order, for every dish and seed:
-- **The kitchen wastes nothing.** Each of the transformation's 48 frames has exactly as many pixels in each of the six food grays as either dish pictured on the bill. Those pixels are all food, however the film flickers.
-- **The plate never moves** in the cover's frames, the transformation, the mischief or the bill's two pictures. Behind the food, the cover and the hand, they all show the same table, but for flicker, scratches, dark corners and up to seven specks of dust.
-- **The walk and the mischief have all 16 frames of their loops, in order.** That the last leads back to the first is only tested.
-- **A dish's result is the same for every seed,** in the mischief and in the bill's second picture.
+`stet prove --thorough` proves these, for every dish and seed:
+- **The kitchen wastes nothing.** Each of a transformation's 48 frames has exactly as many pixels in each food gray as the result does. In an order, that's also the count in both of the bill's pictures. In a takeout, the rest of the frame is clear.
+- **An order's plate never moves.** Its close-ups all show the same table behind the food, the cover and the hand, but for flicker, scratches, dark corners and dust.
+- **An order's walk and mischief have all 16 of their frames, in order,** and the food in the mischief and in the bill's second picture is the same for every seed.
+- **A PPM holds its frames' own pixels,** enlarged, on a grid with no gaps. A takeout's has the key wherever a frame is clear, and a key is never a food gray.
+- **The box that's measured for a frame fits it exactly,** at every scale.
+- **The same command and seed give the same dinner.**
+- **An order or a takeout that succeeds has saved all of its files,** and nothing else. It prints nothing until then, so a closed pipe can't cut it short.
+- **A takeout saves nothing until the earlier atlas is gone, and only sheets until all ten are saved,** however it ends. No other file is ever removed.
 
-**Proved** of a takeout, for every dish and seed:
-- **The kitchen wastes nothing here either.** Each of the dish's 48 frames has exactly as many pixels in each food gray as the result pictured on the bill. The rest of the frame is clear.
-- **A key is never one of the six food grays.** That other colors are accepted is only tested.
-- **The box that's measured for a frame fits it exactly,** at every scale, and only an empty frame has none.
-- **It saves nothing until the earlier atlas.json is gone, and only sheets until all ten are saved,** however it ends. It removes nothing else, and an order removes nothing at all. That each file is saved under its own name is only tested.
+No proof rules out a panic. That a rearranged dish has a place for each pixel, and that the march stays in the frame, are checked on every run.
 
-The rest of a takeout is only tested: what its other nine sheets show, that it plays the same film as the order, and all that the atlas says, including the key and which box goes with which frame.
+Everything else is only tested, on samples, by `stet test --thorough --scripts`:
+- The command line is read correctly, and each file gets the right name, folder and header.
+- Every swap works aloud, the cards read as they should, and the charts give the numbers that you'd get by counting.
+- Loops close, a transformation starts on the uncovered dish and ends on the loop, and the frame cuts off no dish or person.
+- film.svg plays the sheets, a takeout's layers stack up to the same film, and all that the atlas says is true, including its key and which box goes with which frame.
+- In Chromium, film.svg holds up as a thumbnail, and the page above starts quickly and plays the takeout that's in the folder.
 
-**Proved** of both:
-- **A PPM holds its frames' own pixels,** enlarged, on a grid with no gaps, and the key color wherever a frame is clear. Its header is only tested.
-- **The same command and seed give the same dinner.** Chance is used only to draw a seed when you give none, and the clock isn't used at all.
-- **An order or a takeout that exits with 0 has saved all of its files:** that dinner's sheets, its film or its atlas, and nothing else. It prints nothing until then, so a closed pipe can't cut it short.
-
-The proofs stop short of these, which are only tested:
-- The command line is read correctly, and a good one succeeds.
-- The files are the ones listed above, each under its own name, in the folder that you asked for.
-- The charts print the numbers that you'd get by counting.
-
-No proof rules out a panic, or says what a drawing looks like.
-
-**Checked at run time,** with a panic if it fails: a rearranged dish has a place for each of its pixels, the tremble and the march stay inside the frame, and a sheet's frames fill its rows.
-
-**Only tested,** on every dish:
-- In an order's saved PPM files, the transformation has the same counts as the bill's two pictures, and the plate stays put. That's on one seed for each dish.
-- The bill's titles, shades and numbers read as they should, and its bars are to scale and in the right grays. The cards read as the order, the waiter's muddle and his last word. The tests read them from the pixels, with an eye chart that's kept apart from the font.
-- The transformation starts on the uncovered dish, and ends on the loop's first frame. That's on two seeds for each dish.
-- In the march, every squad stands apart, and most of its outline stands out from every cloth and plate.
-- A takeout's layers, given the film's own flicker, stack up to every frame of the film, pixel for pixel, with no background showing. That's on one seed for each dish.
-- Without `--key`, a saved takeout's cut-outs have only the food grays and magenta, each frame that its atlas names exists, and each box fits. That's on one seed for each dish at scale 1, and on one dish at each other scale.
-- With `--key`, a takeout prints and saves what it does without, but for the cut-outs' background and the atlas's `key`. That's with one of seven keys for each dish at scale 1, and on one dish at each other scale.
-- The mischief comes back to its first frame without a jump. So does the walk, at every degree of dignity.
-- Every plating fits in the frame, and so does every frame of mischief, in close-up and beside the diner.
-- Once the diner's hat has leapt, it touches nothing else in the picture. That's with every hat, on one face for each dish.
-- A result's words, such as QUACK!, can be read both in close-up and beside the diner.
-- The waiter swaps two opening sounds and changes nothing else, going by General American pronunciations that were written by hand. If a word has several, the swap works with each.
-
-**Only tested,** on every face, hat, monocle, build and degree of dignity:
-- In each frame of the walk and the double take, all of the person and all that he wears or carries is inside the frame, with a pixel to spare.
-
-**Only tested,** on a few dinners:
-- film.svg shows the sheets' frames pixel for pixel, in the right order and for the right time. A script plays it, and not a browser.
-- Played from its atlas, a saved takeout matches film.svg at each of its 300 frames, as far as the flicker and dust allow.
-- A repeated order gives the same eight files, and so does the seed that's printed when you give none. A takeout's printed seed gives the same eleven.
-- Without `--key`, or with `--key ff00ff`, one takeout's sheets have the fingerprints that they had before there was a choice.
-- `--dignity` changes only the sheets of the walk and the cover, and the film or the atlas.
-- On a simulated disk, a takeout that's killed, or whose disk fails, leaves no atlas or a true one. An order leaves a takeout's files alone.
-
-**Judged by eye:** that the dishes and the people are recognizable. src/approved.tests has fingerprints of every dish on one plating, of every loop of mischief and of five whole dinners, so a test fails if one of their pixels changes.
-
-**Only tested,** in Chromium, on two dinners:
-- film.svg has no stripes and isn't dimmed at any width from 64 to 127, or at a few larger ones, and it's the sheets' frames pixel for pixel at whole multiples. That's on a sample of its frames.
-- The page above draws all 300 frames of the takeout that's in the folder, pixel for pixel. That's after a visit, a reload, a hard reload or Back, whatever the files' dates, and after a takeout that ran while it was loading. Its pace was only checked by hand.
-- At scales 5 to 8, it starts within a third of the time that copying each pixel by way of small arrays takes at 8. That's measured in processor time.
-
-The scripts in test/ need python3. Those that use a browser are skipped if there's no `chromium`.
+Whether you can tell what a dish is was judged by eye, and src/approved.tests fails if an approved picture changes. The page's pace was only checked by hand. The scripts in test/ need python3, and those that use a browser are skipped if there's no `chromium`.
